@@ -1,0 +1,102 @@
+// A 25 m outdoor pool on a sunny day, with two school sessions and an evening club.
+// A field that's marked optional shows the value that it has if you leave it out.
+{
+  // When the water tests below were taken. The run starts here.
+  "tested_at": "05:00",
+
+  // Every period comes round daily, and may cross midnight.
+  "opening_hours": [{ "from": "07:00", "to": "21:00" }],
+
+  // Every zone has to stay within these while the pool is open. Chlorine is free chlorine in mg/L.
+  "limits": {
+    "chlorine": { "min": 1.0, "max": 3.0 },
+    "ph": { "min": 7.2, "max": 7.6 }
+  },
+
+  // A zone's flow is the treated water that it gets, and as much goes back to the plant.
+  // Its sun exposure is from 0 (indoors, and the default) to 1 (no shade).
+  // Alkalinity is total alkalinity, in mg/L as calcium carbonate.
+  "zones": [
+    {
+      "name": "shallow", "volume_m3": 70, "flow_m3_per_hour": 45, "sun_exposure": 1.0,
+      "water_test": { "chlorine": 0.8, "ph": 7.5, "alkalinity": 80 }
+    },
+    {
+      "name": "middle", "volume_m3": 110, "flow_m3_per_hour": 40, "sun_exposure": 0.8,
+      "water_test": { "chlorine": 0.9, "ph": 7.5, "alkalinity": 80 }
+    },
+    {
+      "name": "deep", "volume_m3": 150, "flow_m3_per_hour": 40, "sun_exposure": 0.6,
+      "water_test": { "chlorine": 1.1, "ph": 7.5, "alkalinity": 80 }
+    }
+  ],
+
+  // Water that neighbouring zones swap, even while the circulation is stopped. May be left out.
+  "mixing": [
+    { "between": ["shallow", "middle"], "m3_per_hour": 120 },
+    { "between": ["middle", "deep"], "m3_per_hour": 120 }
+  ],
+
+  // A filter backwash. May be left out.
+  "circulation_stops": [{ "from": "12:00", "to": "12:20" }],
+
+  // People in the water. Groups add up, and one with no zone spreads out by volume.
+  // May be left out.
+  "visitors": [
+    { "from": "07:00", "to": "21:00", "count": 12 },
+    { "from": "09:30", "to": "11:00", "count": 60, "zone": "shallow" },
+    { "from": "13:30", "to": "15:00", "count": 60, "zone": "shallow" },
+    { "from": "18:00", "to": "20:00", "count": 50 }
+  ],
+
+  // The sun peaks halfway through. A loss of 0.5 per hour halves chlorine in 83 minutes.
+  // Leave this out for an indoor pool.
+  "sunlight": { "from": "06:00", "to": "20:00", "peak_loss_per_hour": 0.5 },
+
+  "rates": {
+    "chlorine_g_per_visitor_hour": 4.0,  // optional
+    "chlorine_decay_per_hour": 0.02,     // optional: the loss in the dark, with nobody in
+    "degassing_per_hour": 0.04           // optional: escaping carbon dioxide, which raises the pH
+  },
+
+  // The sampling line draws from one zone, or with no zone, from all that returns to the plant.
+  "sensor": {
+    "zone": "middle",
+    "delay_minutes": 25,
+    "response_minutes": 0  // optional: how long the probes take to show 63% of a change
+  },
+
+  // Sodium hypochlorite, in grams of available chlorine, and a strong acid, in moles of acidity.
+  // 10% hydrochloric acid has 2.9 mol/L, 32% has 10.2, and 15% sulphuric acid has 3.4.
+  "chlorine_pump": { "litres_per_hour": 12, "strength_g_per_litre": 140 },
+  "acid_pump": { "litres_per_hour": 12, "strength_mol_per_litre": 2.9 },
+
+  // The controller settings to compare. With only a target, a controller is on/off.
+  // With a band, its pump runs flat out that far from the target, and less often when it's nearer.
+  // With reset_minutes too, an error that lasts for that long counts twice, and so on.
+  // When both pumps are due, priority goes to "chlorine", to "acid", or by default to "alternate".
+  "settings": [
+    {
+      "name": "on-off",
+      "chlorine": { "target": 2.0 },
+      "ph": { "target": 7.4 },
+      "priority": "chlorine"
+    },
+    {
+      "name": "eager",
+      "chlorine": { "target": 2.0, "band": 1.5, "reset_minutes": 15 },
+      "ph": { "target": 7.4, "band": 0.4, "reset_minutes": 15 },
+      "priority": "acid"
+    },
+    {
+      "name": "steady",
+      "chlorine": { "target": 2.4, "band": 3.0 },
+      "ph": { "target": 7.4, "band": 0.6 }
+    },
+    {
+      "name": "thrifty",
+      "chlorine": { "target": 1.8, "band": 3.0 },
+      "ph": { "target": 7.5, "band": 0.6 }
+    }
+  ]
+}

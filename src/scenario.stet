@@ -1,0 +1,90 @@
+// What the operator enters: the pool, its day, and the settings to compare.
+//
+// The ranges on numbers are far wider than any real pool needs. They catch a slip of sign or of
+// unit, and keep the arithmetic finite.
+import format { Flat }
+import json { Json }
+import ./schedule { ClockTime, Period }
+import ./water { Level, Water }
+
+pub type Name = Text where is_name(it), "can't be blank, or contain control characters"
+pub type Amount = F64 where 0.0 <= it <= 1.0e6, "must be 0 to 1000000"
+pub type Volume = F64 where 0.1 <= it <= 1.0e6, "must be 0.1 to 1000000"
+pub type Share = F64 where 0.0 <= it <= 1.0, "must be 0 to 1"
+pub type TestedPh = F64 where 4.5 <= it <= 14.0, "must be 4.5 to 14"
+pub type Strength = F64 where 0.0 < it <= 1000.0, "must be above 0, and at most 1000"
+pub type PumpRate = F64 where 0.0 <= it <= 10_000.0, "must be 0 to 10000"
+pub type Threshold = Level where 0 <= it <= 1_000_000, "must be 0 to 1000000"
+
+fn is_name(text: Str) -> Bool {
+  not text.is_blank() and not text.chars.any(char => char.is_unsafe_to_print() or char < ' ')
+}
+
+pub data Range is Json { min: Threshold, max: Threshold } where min <= max, "has min above max"
+pub type PhRange = Range where it.max <= 14, "can't go above pH 14"
+pub data Limits is Json { chlorine: Range, ph: PhRange }
+
+pub data WaterTest is Json { chlorine: Amount, ph: TestedPh, alkalinity: Amount }
+
+pub fn WaterTest.water(self) -> Water? { Water.from_test(@chlorine, @ph, @alkalinity) }
+
+pub data Zone is Json {
+  name: Name,
+  volume_m3: Volume,
+  flow_m3_per_hour: Amount,
+  sun_exposure: Share = 0.0,
+  water_test: WaterTest,
+}
+
+pub data Mixing is Json { between: (Name, Name), m3_per_hour: Amount }
+  where between.0 != between.1, "must be between two different zones"
+
+pub data Visit is Json { period: Flat<Period>, count: u32, zone: Name? }
+pub data Sunlight is Json { period: Flat<Period>, peak_loss_per_hour: Amount }
+
+pub data Rates is Json {
+  chlorine_g_per_visitor_hour: Amount = 4.0,
+  chlorine_decay_per_hour: Amount = 0.02,
+  degassing_per_hour: Amount = 0.04,
+}
+
+pub data Sampling is Json { zone: Name?, delay_minutes: u32, response_minutes: Amount = 0.0 }
+pub data ChlorinePump is Json { litres_per_hour: PumpRate, strength_g_per_litre: Strength }
+pub data AcidPump is Json { litres_per_hour: PumpRate, strength_mol_per_litre: Strength }
+
+// One controller's knobs. A band of 0 makes it on/off, and 0 reset minutes turn the reset off.
+pub data Tuning is Json { target: Threshold, band: Threshold = 0, reset_minutes: u32 = 0 }
+  where reset_minutes == 0 or band > 0, "needs a band to go with reset_minutes"
+
+pub type PhTuning = Tuning where it.target <= 14, "can't have a target above pH 14"
+
+// Which pump runs when both are due.
+pub type Priority = chlorine | acid | alternate
+
+pub data Setting is Json {
+  name: Name,
+  chlorine: Tuning,
+  ph: PhTuning,
+  priority: Priority = :alternate,
+}
+
+pub data Scenario is Json {
+  tested_at: ClockTime,
+  opening_hours: List<Period>,
+  limits: Limits,
+  zones: List<Zone>,
+  mixing: List<Mixing> = [],
+  circulation_stops: List<Period> = [],
+  visitors: List<Visit> = [],
+  sunlight: Sunlight?,
+  rates: Rates = Rates {},
+  sensor: Sampling,
+  chlorine_pump: ChlorinePump,
+  acid_pump: AcidPump,
+  settings: List<Setting>,
+}
+  where opening_hours.size > 0, "needs at least one period in opening_hours",
+    zones.any(zone => zone.flow_m3_per_hour >= 0.001), "needs a zone with some flow",
+    settings.size > 0, "needs at least one setting"
+
+pub fn Scenario.find_zone(self, name: Str) -> Int? { @zones.find_where(zone => zone.name == name) }

@@ -1,0 +1,61 @@
+// The complaint about the example, once some of its text has been replaced.
+fn complaint(before: Str, after: Str) -> Text {
+  _ = parse(example.replace(before, after)) catch e { return e.message() }
+  "accepted"
+}
+
+test "the example is read, with its comments and defaults" {
+  parsed = parse(example)
+  expect parsed.zones.map(zone => zone.volume_m3) == [70.0, 110.0, 150.0]
+  expect parsed.visitors[1].period.value.length() == 90
+  expect parsed.settings[0].chlorine.band == 0
+  expect parsed.settings[2].priority == :alternate
+}
+
+test "a mistake is refused, with its place" {
+  (before, after, message) = each(
+    (`"05:00",`, `"05:00"`, "must be JSON, but has a syntax error at line 8, column 3"),
+    (`"05:00"`, `"5 am"`, "tested_at: must be a time from 00:00 to 24:00"),
+    (`"volume_m3": 70`, `"volume_m3": 0`, "zones[0].volume_m3: must be 0.1 to 1000000"),
+    (`"volume_m3": 70`, `"volume_m3": "NaN"`, "zones[0].volume_m3: must be 0.1 to 1000000"),
+    (`"volume_m3": 70,`, "", "zones[0].volume_m3: is needed"),
+    (`"count": 12`, `"count": -12`, "visitors[0].count: must be 0 to 4294967295"),
+    (
+      `"count": 12`,
+      `"count": 12, "zoen": "deep"`,
+      "visitors[0].zoen: isn't allowed here. Did you mean zone?",
+    ),
+    (
+      `"circulation_stops"`,
+      `"circulation_stop"`,
+      "circulation_stop: isn't allowed here. Did you mean circulation_stops?",
+    ),
+    (`"min": 1.0`, `"min": 3.5`, "limits.chlorine: has min above max"),
+    (
+      `"min": 1.0`,
+      `"min": 1.00001`,
+      "limits.chlorine.min: must have at most 3 digits after the point",
+    ),
+    (`"max": 7.6`, `"max": 76`, "limits.ph: can't go above pH 14"),
+    (`"band": 1.5, `, "", "settings[1].chlorine: needs a band to go with reset_minutes"),
+    (
+      `"name": "eager"`,
+      `"name": "a\nb"`,
+      "settings[1].name: can't be blank, or contain control characters",
+    ),
+    (`"name": "eager"`, `"name": "steady"`, `settings: two are named "steady"`),
+    (`"name": "deep"`, `"name": "middle"`, `zones: two are named "middle"`),
+    (`["middle", "deep"]`, `["deep", "deep"]`, "mixing[1]: must be between two different zones"),
+    (`["middle", "deep"]`, `["middle", "spa"]`, `mixing[1]: no zone is named "spa"`),
+    (`"zone": "shallow"`, `"zone": "spa"`, `visitors[1]: no zone is named "spa"`),
+    (`"zone": "middle"`, `"zone": "spa"`, `sensor: no zone is named "spa"`),
+    (`[{ "from": "07:00", "to": "21:00" }]`, `[]`, "needs at least one period in opening_hours"),
+    (
+      `"chlorine": 0.9`,
+      `"chlorine": 900`,
+      "zones[1].water_test: the alkalinity is too low for that pH and chlorine",
+    ),
+  )
+
+  expect complaint(before, after) == message
+}
