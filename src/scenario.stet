@@ -4,7 +4,8 @@
 // unit, and keep the arithmetic finite.
 import format { Flat }
 import json { Json }
-import ./schedule { ClockTime, Period }
+import math { pi }
+import ./schedule { ClockTime, Minute, Period }
 import ./water { Level, Water }
 
 pub type Name = Text where is_name(it), "can't be blank, or contain control characters"
@@ -88,3 +89,22 @@ pub data Scenario is Json {
     settings.size > 0, "needs at least one setting"
 
 pub fn Scenario.find_zone(self, name: Str) -> Int? { @zones.find_where(zone => zone.name == name) }
+
+// For a zone that the scenario itself names.
+pub fn Scenario.zone_index(self, name: Str) -> Int {
+  @find_zone(name) else panic("zone names are checked as a scenario is read")
+}
+
+// Whether water circulates in the step that begins at this minute.
+pub fn Scenario.is_circulating(self, minute: Int) -> Bool {
+  not @circulation_stops.any(stop => stop.covers(minute))
+}
+
+// The rate at which sunlight destroys chlorine in unshaded water, halfway through a step.
+pub fn Scenario.sun_loss_per_hour(self, minute: Minute) -> F64 {
+  sunlight = @sunlight else return 0.0
+  daytime = sunlight.period.value
+  if not daytime.covers(minute) { return 0.0 }
+  progress = (F64(daytime.elapsed(minute)) + 0.5) / F64(daytime.length())
+  sunlight.peak_loss_per_hour * (pi * progress).sin()
+}

@@ -1,9 +1,4 @@
-fn period(from: Str, to: Str) -> Period {
-  Period {
-    from: ClockTime.read(from) else panic("that's a time"),
-    to: ClockTime.read(to) else panic("that's a time"),
-  }
-}
+import ./fixtures { period }
 
 test "a time reads back as it's printed" (time: ClockTime) {
   expect ClockTime.read("{time}") == time

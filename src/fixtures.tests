@@ -1,0 +1,36 @@
+// Scenarios for the tests to start from.
+import format { Flat }
+import ./scenario { AcidPump, ChlorinePump, Limits, Range, Rates, Sampling, Scenario }
+import ./scenario { Setting, Tuning, Visit, WaterTest, Zone }
+import ./schedule { ClockTime, Period }
+
+pub fn time(text: Str) -> ClockTime { ClockTime.read(text) else panic("that's a time") }
+
+pub fn period(from: Str, to: Str) -> Period { Period { from: time(from), to: time(to) } }
+
+pub fn visit(from: Str, to: Str, count: u32, zone: Str? = none) -> Visit {
+  Visit { period: Flat(period(from, to)), count, zone }
+}
+
+pub fn zone_of(name: Str, volume_m3: F64, flow_m3_per_hour: F64, chlorine: F64 = 2.0) -> Zone {
+  water_test = WaterTest { chlorine, ph: 7.4, alkalinity: 100.0 }
+  Zone { name, volume_m3, flow_m3_per_hour, water_test }
+}
+
+// A pool that's on target, and where nothing happens unless a test adds it.
+pub fn still_pool() -> Scenario {
+  Scenario {
+    tested_at: time("06:00"),
+    opening_hours: [period("08:00", "20:00")],
+    limits: Limits { chlorine: Range { min: 1.0, max: 3.0 }, ph: Range { min: 7.2, max: 7.6 } },
+    zones: [zone_of("shallow", 100.0, 30.0), zone_of("deep", 300.0, 90.0)],
+    sunlight: none,
+    rates: Rates { chlorine_decay_per_hour: 0.0, degassing_per_hour: 0.0 },
+    sensor: Sampling { zone: none, delay_minutes: 10 },
+    chlorine_pump: ChlorinePump { litres_per_hour: 12.0, strength_g_per_litre: 100.0 },
+    acid_pump: AcidPump { litres_per_hour: 6.0, strength_mol_per_litre: 3.0 },
+    settings: [
+      Setting { name: "plain", chlorine: Tuning { target: 2.0 }, ph: Tuning { target: 7.4 } },
+    ],
+  }
+}
