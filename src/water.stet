@@ -38,6 +38,8 @@ pub fn level(value: F64) -> Level {
   Level.from_float(value, :half_even) else panic("a scenario's ranges keep every level finite")
 }
 
+pub fn to_float(value: Level) -> F64 { F64(value.units) / 1000.0 }
+
 // The share of something that's gone after a minute, if it decays at this rate.
 pub fn share_per_minute(rate_per_hour: F64) -> F64 { -(-rate_per_hour / 60.0).expm1() }
 
