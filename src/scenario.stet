@@ -108,3 +108,28 @@ pub fn Scenario.sun_loss_per_hour(self, minute: Minute) -> F64 {
   progress = (F64(daytime.elapsed(minute)) + 0.5) / F64(daytime.length())
   sunlight.peak_loss_per_hour * (pi * progress).sin()
 }
+
+// Opening hours include the moment that the doors open, and the moment that they close.
+pub fn Scenario.is_open(self, minute: Minute) -> Bool {
+  claim result == any hours in @opening_hours { is_between(hours.from, minute, hours.to) }
+
+  @admits(minute) or @admits(minute - 1)
+}
+
+spec fn is_between(from: ClockTime, minute: Int, to: ClockTime) -> Bool {
+  time = minute.floor_mod(1440)
+  if from.minute < to.minute {
+    from.minute <= time <= to.minute
+  } else {
+    from.minute <= time or time <= to.minute
+  }
+}
+
+pub fn Scenario.opens_at(self, minute: Minute) -> Bool {
+  @admits(minute) and not @admits(minute - 1)
+}
+
+// Whether the pool is open for the step that begins at this minute.
+pub fn Scenario.admits(self, minute: Int) -> Bool {
+  @opening_hours.any(hours => hours.covers(minute))
+}

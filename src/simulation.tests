@@ -1,0 +1,84 @@
+import ./fixtures { period, still_pool, time, visit, zone_of }
+import ./pool { Pump }
+import ./scenario { AcidPump, ChlorinePump, Tuning }
+import ./water { Level }
+
+fn first_run(plan: Scenario) -> List<Snapshot> { run(plan, plan.settings[0]) }
+
+fn with_lesson(delay_minutes: u32) -> Scenario {
+  var plan = Scenario { ..still_pool(), visitors: [visit("09:00", "10:00", 60, "shallow")] }
+  plan.sensor.delay_minutes = delay_minutes
+  plan
+}
+
+fn first_dose(plan: Scenario) -> Minute {
+  first_run(plan).first_where(snapshot => snapshot.action.running is not none)?.minute
+    else panic("no pump ran")
+}
+
+fn peak_chlorine(plan: Scenario) -> Level {
+  first_run(plan).map(snapshot => snapshot.zones[1].chlorine).max() else panic("the run is empty")
+}
+
+fn minutes_of(plan: Scenario, pump: Pump) -> Int {
+  first_run(plan).count(snapshot => snapshot.action.running == pump)
+}
+
+test "a run ends at the first opening that's a day or more after the tests" {
+  (tested_at, from, to, expected) = each(
+    ("06:00", "08:00", "20:00", "day 2 08:00"),
+    ("08:00", "08:00", "20:00", "day 2 08:00"),
+    ("23:59", "23:58", "02:00", "day 3 23:58"),
+    ("06:00", "00:00", "24:00", "day 2 06:00"),
+  )
+
+  plan = Scenario { ..still_pool(), tested_at: time(tested_at), opening_hours: [period(from, to)] }
+  expect schedule.describe(last_minute(plan)) == expected
+}
+
+test "an empty pool that's on target is left alone" {
+  on_target = Reading { chlorine: 2.0, ph: 7.4 }
+  for snapshot in first_run(still_pool()) {
+    expect snapshot.action == Action {} and snapshot.zones == [on_target, on_target]
+  }
+}
+
+test "the pumps answer a lesson later by exactly the line's delay" {
+  prompt = first_dose(with_lesson(0))
+  expect 540 < prompt < 545
+  expect first_dose(with_lesson(45)) == prompt + 45
+}
+
+test "a slow line makes the pump overcorrect" {
+  expect peak_chlorine(with_lesson(60)) > peak_chlorine(with_lesson(0)) + 2.0
+}
+
+test "chlorine dosing gives the acid pump work" {
+  var plan = with_lesson(20)
+  expect minutes_of(plan, :acid) > 0
+  plan.settings[0].chlorine.target = 0
+  expect minutes_of(plan, :acid) == 0
+}
+
+test "a stop halts the pumps and the sampling line, and dosing resumes after it" {
+  var plan = with_lesson(20)
+  plan.circulation_stops = [period("09:25", "09:55")]
+  around = first_run(plan).filter(snapshot => 564 <= snapshot.minute <= 595)
+  expect around[0].action.running == :chlorine and around[31].action.running == :chlorine
+  for snapshot in around[1..31] {
+    expect snapshot.action == Action {} and snapshot.shown == around[0].shown
+  }
+}
+
+test "the largest pumps can flood the smallest pool for two days" {
+  var plan = still_pool()
+  plan.tested_at = time("08:01")
+  plan.zones = [zone_of("bucket", 0.1, each(0.001, 1.0e6))]
+  plan.sensor.delay_minutes = u32.max_value()
+  plan.chlorine_pump = ChlorinePump { litres_per_hour: 10_000.0, strength_g_per_litre: 1000.0 }
+  plan.acid_pump = AcidPump { litres_per_hour: 10_000.0, strength_mol_per_litre: 1000.0 }
+  plan.settings[0].chlorine = Tuning { target: 3.0 }
+  plan.settings[0].ph = Tuning { target: 7.0 }
+  plan.settings[0].priority = each(scenario.Priority.all)
+  expect first_run(plan).all(snapshot => -9.0 < snapshot.zones[0].ph < 23.0)
+}
