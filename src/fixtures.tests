@@ -1,8 +1,11 @@
-// Scenarios for the tests to start from.
+// Scenarios and runs for the tests to start from.
 import format { Flat }
+import ./dosing { Action }
 import ./scenario { AcidPump, ChlorinePump, Limits, Range, Rates, Sampling, Scenario }
 import ./scenario { Setting, Tuning, Visit, WaterTest, Zone }
 import ./schedule { ClockTime, Period }
+import ./simulation { Snapshot }
+import ./water { Reading }
 
 pub fn time(text: Str) -> ClockTime { ClockTime.read(text) else panic("that's a time") }
 
@@ -33,4 +36,16 @@ pub fn still_pool() -> Scenario {
       Setting { name: "plain", chlorine: Tuning { target: 2.0 }, ph: Tuning { target: 7.4 } },
     ],
   }
+}
+
+pub const ideal = Reading { chlorine: 2.0, ph: 7.4 }
+
+// A made-up run of the still pool. Everything is ideal, including what the sensor shows, except
+// that the deep zone has this reading from the first minute to the last.
+pub fn run_with(reading: Reading, first: Int, last: Int) -> List<Snapshot> {
+  List.filled_by(26 * 60 + 1, step => {
+    minute = 6 * 60 + step
+    deep = if first <= minute <= last { reading } else { ideal }
+    Snapshot { minute, zones: [ideal, deep], shown: ideal, action: Action {} }
+  })
 }
