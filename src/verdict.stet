@@ -28,9 +28,9 @@ pub fn is_pool_within(snapshot: Snapshot, limits: Limits) -> Bool {
 
 // The water is checked once a minute, and each check counts as a minute.
 pub data Verdict {
-  open_minutes: Int,
-  outside_minutes: Int,  // open minutes with some zone outside the limits
-  unseen_minutes: Int,   // those of them with the sensor inside the limits
+  open_minutes: Size,
+  outside_minutes: Size,  // open minutes with some zone outside the limits
+  unseen_minutes: Size,   // those of them with the sensor inside the limits
 }
 
 pub fn Verdict.passes(self) -> Bool { @outside_minutes == 0 }

@@ -1,0 +1,60 @@
+import ./fixtures { period, still_pool, zone_of }
+import ./scenario { Tuning }
+
+fn outcome_of(name: Str, outside_minutes: Size, acid: Litres, overnight: Recovery) -> Outcome {
+  Outcome {
+    setting: Setting { ..still_pool().settings[0], name },
+    verdict: Verdict { open_minutes: 722, outside_minutes, unseen_minutes: 0 },
+    chlorine: Usage { run_minutes: 1, held_minutes: 0, litres: 1.0 },
+    acid: Usage { run_minutes: 1, held_minutes: 0, litres: acid },
+    openings: [
+      Opening { minute: 480, recovery: :not_needed },
+      Opening { minute: 1920, recovery: overnight },
+    ],
+  }
+}
+
+test "settings rank by time within limits, then chemical use, then recovery" {
+  best_first = [
+    outcome_of("frugal", 0, 1.0, :in_time(1)),
+    outcome_of("calm", 0, 2.0, :not_needed),
+    outcome_of("quick", 0, 2.0, :in_time(90)),
+    outcome_of("slow", 0, 2.0, :in_time(30)),
+    outcome_of("near miss", 1, 0.5, :in_time(0)),
+    outcome_of("not ready", 1, 0.5, :missed),
+    outcome_of("idle", 300, 0.0, :not_needed),
+  ]
+
+  expect ranked(best_first.reversed()) == best_first
+  expect recommended(best_first) == best_first[0]
+  expect recommended(best_first[4..]) is none
+}
+
+test "a tie keeps the scenario's order" {
+  tied = [outcome_of("b", 0, 1.0, :not_needed), outcome_of("a", 0, 1.0, :not_needed)]
+  expect ranked(tied) == tied
+}
+
+test "the chlorine that's reported is what the pool gained" {
+  plan = Scenario { ..still_pool(), circulation_stops: [period("06:03", "07:00")] }
+  setting = Setting { ..plan.settings[0], chlorine: Tuning { target: 2.5 } }
+  snapshots = simulation.run(plan, setting)
+  usage = summarize(plan, setting, snapshots).chlorine
+  expect usage.litres > 0
+
+  // A litre holds 100 g, and the pool 400 m³.
+  for zone in snapshots[snapshots.size - 1].zones {
+    expect (zone.chlorine - 2.0).units * 4 == usage.litres.units
+  }
+}
+
+test "a dead corner fails a setting whose sensor never leaves the limits" {
+  var plan = still_pool()
+  plan.rates.chlorine_decay_per_hour = 0.1
+  expect compare(plan)[0].verdict.passes()
+
+  // The corner's chlorine halves in 416 minutes, and is a thousandth under the limit at 12:57.
+  plan.zones.push(zone_of("corner", 5.0, 0.0))
+  expect compare(plan)[0].verdict
+    == Verdict { open_minutes: 722, outside_minutes: 425, unseen_minutes: 425 }
+}
