@@ -2,6 +2,8 @@
 import cli
 import io
 import system
+import ./comparison
+import ./report
 import ./scenario { Scenario, Setting }
 import ./scenario_file
 import ./simulation
@@ -9,7 +11,8 @@ import ./spreadsheet
 
 // Steps chlorine and pH through a pool's day, to show how its two dosing controllers behave.
 type Command =
-  | example                                   // print a scenario to start from
+  | example  // print a scenario to start from
+  | compare(file: cli.FileOrDash)  // rank the scenario's settings, and exit with 1 if none passes
   | csv(file: cli.FileOrDash, setting: Text)  // print every minute of one setting's day as CSV
 
 Command is cli.Cli
@@ -17,7 +20,7 @@ Command is cli.Cli
 // A mistake in what the operator gave, worded for them.
 type BadInput { message: Text }
 
-data Output { text: Text, exit_code: u8 = 0 }
+data Output { text: Text, is_failing: Bool = false }
 
 fn load(file: cli.FileOrDash) -> Scenario {
   source = io.reader_or_stdin(file.path()).read_all() catch e { fail BadInput { message: "{e}" } }
@@ -30,13 +33,23 @@ fn find_setting(plan: Scenario, name: Str) -> Setting {
   fail BadInput { message: "no setting is named \"{name}\" (the scenario has {names})" }
 }
 
+fn compare(plan: Scenario) -> Output {
+  outcomes = comparison.compare(plan)
+  Output {
+    text: report.ranking(plan, outcomes),
+    is_failing: comparison.recommended(outcomes) is none,
+  }
+}
+
+fn export(plan: Scenario, name: Str) -> Output {
+  Output { text: spreadsheet.format(plan, simulation.run(plan, find_setting(plan, name))) }
+}
+
 fn run(command: Command) -> Output {
   match command {
     :example => Output { text: scenario_file.example }
-    :csv(file, name) => {
-      plan = load(file)
-      Output { text: spreadsheet.format(plan, simulation.run(plan, find_setting(plan, name))) }
-    }
+    :compare(file) => compare(load(file))
+    :csv(file, name) => export(load(file), name)
   }
 }
 
@@ -50,5 +63,5 @@ fn main() -> u8 {
     return io.report(3, "pool-trainer: the output is incomplete: {e}")
   }
 
-  output.exit_code
+  if output.is_failing { 1 } else { 0 }
 }

@@ -16,6 +16,26 @@ test "example prints the scenario, and --help the usage" with scenarios {
   })
 }
 
+test "compare recommends the one setting that passes, though another uses less" with scenarios {
+  with_tool(() => {
+    compared = run_command("compare pool")
+    expect compared.exit_code == 0
+    expect compared.stdout.lines()[4].starts_with("steady   PASS        100.0%")
+    expect compared.stdout.count("FAIL") == 3
+    expect compared.stdout.ends_with("Best setting that passes: steady\n")
+  })
+}
+
+test "compare exits with 1 when no setting passes" with scenarios {
+  with_tool(() => {
+    packed = scenario_file.example.replace(`"count": 60`, `"count": 600`)
+    compared = run_command("compare -", input: packed)
+    expect compared.exit_code == 1
+    expect compared.stdout.count("FAIL") == 4
+    expect compared.stdout.ends_with("No setting passes.\n")
+  })
+}
+
 test "csv has a row for each minute" with scenarios {
   with_tool(() => {
     sheet = run_command("csv pool on-off")

@@ -21,6 +21,9 @@ expect_text() {
 expect_exit 0 "$PROGRAM" example
 mv out pool.jsonc
 
+expect_exit 0 "$PROGRAM" compare pool.jsonc
+expect_text out 'Best setting that passes: steady'
+
 expect_exit 0 "$PROGRAM" csv - steady < pool.jsonc
 expect_text out '2,07:00,yes'
 
