@@ -11,9 +11,10 @@ import ./spreadsheet
 
 // Steps chlorine and pH through a pool's day, to show how its two dosing controllers behave.
 type Command =
-  | example  // print a scenario to start from
-  | compare(file: cli.FileOrDash)  // rank the scenario's settings, and exit with 1 if none passes
-  | csv(file: cli.FileOrDash, setting: Text)  // print every minute of one setting's day as CSV
+  | example                                    // print a scenario to start from
+  | compare(file: cli.FileOrDash)              // rank the scenario's settings
+  | show(file: cli.FileOrDash, setting: Text)  // explain one setting's day
+  | csv(file: cli.FileOrDash, setting: Text)   // print each minute of that day as CSV
 
 Command is cli.Cli
 
@@ -41,6 +42,13 @@ fn compare(plan: Scenario) -> Output {
   }
 }
 
+fn show(plan: Scenario, name: Str) -> Output {
+  setting = find_setting(plan, name)
+  snapshots = simulation.run(plan, setting)
+  outcome = comparison.summarize(plan, setting, snapshots)
+  Output { text: report.day(plan, outcome, snapshots), is_failing: not outcome.verdict.passes() }
+}
+
 fn export(plan: Scenario, name: Str) -> Output {
   Output { text: spreadsheet.format(plan, simulation.run(plan, find_setting(plan, name))) }
 }
@@ -49,6 +57,7 @@ fn run(command: Command) -> Output {
   match command {
     :example => Output { text: scenario_file.example }
     :compare(file) => compare(load(file))
+    :show(file, name) => show(load(file), name)
     :csv(file, name) => export(load(file), name)
   }
 }

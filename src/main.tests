@@ -36,6 +36,17 @@ test "compare exits with 1 when no setting passes" with scenarios {
   })
 }
 
+test "show exits with 0 for a pass, and with 1 for a fail" with scenarios {
+  with_tool(() => {
+    steady = run_command("show pool steady")
+    expect steady.exit_code == 0 and steady.stdout.contains("\nPASS: ")
+    expect not steady.stdout.contains("Outside from")
+    on_off = run_command("show pool on-off")
+    expect on_off.exit_code == 1 and on_off.stdout.contains("\nFAIL: ")
+    expect on_off.stdout.contains("chlorine high")
+  })
+}
+
 test "csv has a row for each minute" with scenarios {
   with_tool(() => {
     sheet = run_command("csv pool on-off")

@@ -1,11 +1,12 @@
 // The words and tables that the operator reads.
 import unicode
-import ./comparison { Litres, Outcome }
+import ./comparison { Litres, Outcome, Usage }
 import ./recovery { Recovery }
-import ./scenario { Range, Scenario }
+import ./scenario { Priority, Range, Scenario, Tuning }
 import ./schedule
-import ./simulation
+import ./simulation { Snapshot }
 import ./verdict { Verdict }
+import ./water { Level, Reading }
 
 pub fn ranking(plan: Scenario, outcomes: [Outcome]) -> Text {
   var rows: List<List<Text>> = [
@@ -45,6 +46,118 @@ fn ranking_row(outcome: Outcome) -> List<Text> {
   ]
 }
 
+// One setting's day in full.
+pub fn day(plan: Scenario, outcome: Outcome, snapshots: [Snapshot]) -> Text {
+  sections = [
+    setting_section(plan, outcome),
+    extremes_section(plan, snapshots),
+    breaches_section(plan, snapshots),
+    pumps_section(outcome),
+    recovery_section(outcome),
+    verdict_section(outcome.verdict),
+  ]
+
+  sections.filter(section => not section.is_empty()).join("\n")
+}
+
+fn setting_section(plan: Scenario, outcome: Outcome) -> Text {
+  setting = outcome.setting
+  """
+    Setting: {setting.name}
+    Chlorine: {tuning_text(setting.chlorine)}.
+    pH: {tuning_text(setting.ph)}.
+    When both pumps are due, {priority_text(setting.priority)}.
+    {overview(plan)}
+
+    """
+}
+
+fn tuning_text(tuning: Tuning) -> Text {
+  mode = if tuning.band == 0 { "on/off" } else { "band {short(tuning.band)}" }
+  reset = if tuning.reset_minutes == 0 { "" } else { ", reset {duration(tuning.reset_minutes)}" }
+  "target {short(tuning.target)}, {mode}{reset}"
+}
+
+table priority_text(priority: Priority) -> Str {
+  :chlorine  => "chlorine goes first"
+  :acid      => "acid goes first"
+  :alternate => "they take turns"
+}
+
+fn extremes_section(plan: Scenario, snapshots: [Snapshot]) -> Text {
+  open = snapshots.filter(snapshot => plan.is_open(snapshot.minute))
+  var rows: List<List<Text>> = [["While open", "Chlorine", "pH"]]
+  for index, zone in plan.zones {
+    rows.push(extremes_row(zone.name, open.map(snapshot => snapshot.zones[index])))
+  }
+
+  rows.push(extremes_row("(sensor)", open.map(snapshot => snapshot.shown)))
+  unicode.format_table(rows, [])
+}
+
+fn extremes_row(name: Str, readings: [Reading]) -> List<Text> {
+  [name, span(readings.map(reading => reading.chlorine)), span(readings.map(reading => reading.ph))]
+}
+
+fn span(levels: [Level]) -> Text {
+  (some(low), some(high)) = (levels.min(), levels.max()) else panic("every run has opening hours")
+  "{low} to {high}"
+}
+
+fn breaches_section(plan: Scenario, snapshots: [Snapshot]) -> Text {
+  breaches = verdict.breaches(plan, snapshots)
+  if breaches.is_empty() { return "" }
+  var rows: List<List<Text>> = [["Outside from", "For", "Zone", "Fault", "Worst", "Sensor then"]]
+  for breach in breaches {
+    rows.push([
+      schedule.describe(breach.first),
+      duration(breach.last - breach.first + 1),
+      plan.zones[breach.zone].name,
+      breach.fault.label,
+      "{breach.fault.level_in(breach.worst)}",
+      "{breach.fault.level_in(breach.shown_at_worst)}",
+    ])
+  }
+
+  unicode.format_table(rows, [:left, :right, :left, :left, :right, :right])
+}
+
+fn pumps_section(outcome: Outcome) -> Text {
+  rows: List<List<Text>> = [
+    ["Pump", "Used", "Ran", "Waited for the other"],
+    pump_row("chlorine", outcome.chlorine),
+    pump_row("acid", outcome.acid),
+  ]
+
+  unicode.format_table(rows, [:left, :right, :right, :right])
+}
+
+fn pump_row(name: Str, usage: Usage) -> List<Text> {
+  [name, volume(usage.litres), duration(usage.run_minutes), duration(usage.held_minutes)]
+}
+
+fn recovery_section(outcome: Outcome) -> Text {
+  var lines = ""
+  for opening in outcome.openings {
+    time = schedule.describe(opening.minute)
+    lines.add("Recovery before opening on {time}: {recovery_text(opening.recovery)}\n")
+  }
+
+  lines
+}
+
+fn verdict_section(judged: Verdict) -> Text {
+  if judged.passes() {
+    return "PASS: every zone stayed within the limits throughout opening hours.\n"
+  }
+
+  """
+    FAIL: some zone was outside the limits for {duration(judged.outside_minutes)} of opening hours.
+    For {duration(judged.unseen_minutes)} of that, the sensor showed nothing wrong.
+
+    """
+}
+
 fn overview(plan: Scenario) -> Text {
   (first, last) = (plan.tested_at.minute, simulation.last_minute(plan))
   """
@@ -77,6 +190,6 @@ fn duration(minutes: Int) -> Text {
 
 fn volume(litres: Litres) -> Text { "{(F64(litres.units) / 1000.0).to_fixed(2)} L" }
 
-fn range_text(range: Range) -> Text {
-  "{range.min.text().without_trailing_zeros()} to {range.max.text().without_trailing_zeros()}"
-}
+fn range_text(range: Range) -> Text { "{short(range.min)} to {short(range.max)}" }
+
+fn short(value: Level) -> Text { value.text().without_trailing_zeros() }

@@ -1,4 +1,5 @@
-import ./fixtures { period, still_pool }
+import ./dosing { Action }
+import ./fixtures { period, run_with, still_pool }
 
 expect share_in_limits(Verdict { open_minutes: 2879, outside_minutes: 1, unseen_minutes: 0 })
   == "99.9%"
@@ -10,3 +11,38 @@ test "a pool that never closes has no recovery to report" {
   expect ranking(plan, comparison.compare(plan)).lines()[4]
     == "plain    PASS        100.0%       0m      0m    0.00 L  0.00 L  never closes"
 }
+
+test "a day's report names the breach, the pumps' work and the recoveries" {
+  plan = still_pool()
+  var snapshots = run_with(Reading { chlorine: 2.0, ph: 7.7 }, 19 * 60, 21 * 60 - 1)
+  for step in 0..30 {
+    snapshots[step].action = Action { running: :chlorine, held: :acid }
+  }
+
+  for step in 30..40 { snapshots[step].action = Action { running: :acid } }
+  text = day(plan, comparison.summarize(plan, plan.settings[0], snapshots), snapshots)
+  expect text.starts_with("Setting: plain\nChlorine: target 2, on/off.\npH: target 7.4, on/off.\n")
+  expect text.cut_text("\n\nWhile open").1 == """
+      Chlorine        pH
+    shallow     2.000 to 2.000  7.400 to 7.400
+    deep        2.000 to 2.000  7.400 to 7.700
+    (sensor)    2.000 to 2.000  7.400 to 7.400
+
+    Outside from    For  Zone  Fault    Worst  Sensor then
+    day 1 19:00   1h01m  deep  pH high  7.700        7.400
+
+    Pump        Used  Ran  Waited for the other
+    chlorine  6.00 L  30m                    0m
+    acid      1.00 L  10m                   30m
+
+    Recovery before opening on day 1 08:00: not needed
+    Recovery before opening on day 2 08:00: 11h00m early
+
+    FAIL: some zone was outside the limits for 1h01m of opening hours.
+    For 1h01m of that, the sensor showed nothing wrong.
+
+    """
+}
+
+expect tuning_text(Tuning { target: 10, band: 1.5, reset_minutes: 90 })
+  == "target 10, band 1.5, reset 1h30m"
