@@ -1,5 +1,6 @@
 // The words and tables that the operator reads.
 import unicode
+import ./chart
 import ./comparison { Litres, Outcome, Usage }
 import ./recovery { Recovery }
 import ./scenario { Priority, Range, Scenario, Tuning }
@@ -50,6 +51,7 @@ fn ranking_row(outcome: Outcome) -> List<Text> {
 pub fn day(plan: Scenario, outcome: Outcome, snapshots: [Snapshot]) -> Text {
   sections = [
     setting_section(plan, outcome),
+    chart.draw(plan, snapshots),
     extremes_section(plan, snapshots),
     breaches_section(plan, snapshots),
     pumps_section(outcome),

@@ -100,6 +100,10 @@ pub fn Scenario.is_circulating(self, minute: Int) -> Bool {
   not @circulation_stops.any(stop => stop.covers(minute))
 }
 
+pub fn Scenario.visitor_count(self, minute: Minute) -> Int {
+  @visitors.sum(visit => if visit.period.value.covers(minute) { Int(visit.count) } else { 0 })
+}
+
 // The rate at which sunlight destroys chlorine in unshaded water, halfway through a step.
 pub fn Scenario.sun_loss_per_hour(self, minute: Minute) -> F64 {
   sunlight = @sunlight else return 0.0

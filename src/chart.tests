@@ -1,0 +1,45 @@
+import ./dosing { Action }
+import ./fixtures { ideal, period, run_with, still_pool, time, visit }
+
+test "a plot shows the zones, the sensor, the limits and the smallest breach" {
+  columns = [
+    Column { low: 7.22, high: 7.22, shown: 7.22 },
+    Column { low: 7.2, high: 7.24, shown: 7.22 },
+    Column { low: 7.199, high: 7.21, shown: 7.23 },
+    Column { low: 7.23, high: 7.25, shown: 7.21 },
+  ]
+
+  expect plot(columns, Range { min: 7.2, max: 7.24 }).lines() == [
+    "    7.25 │   █",
+    "    7.24 │┄░┄█",
+    "    7.23 │ ░•░",
+    "    7.22 │••",
+    "    7.21 │ ░░•",
+    "    7.20 │┄░█┄",
+  ]
+}
+
+test "an event of one minute shows in the column for its time" {
+  var plan = Scenario { ..still_pool(), circulation_stops: [period("11:00", "11:01")] }
+  plan.visitors = [visit("06:00", "06:50", 10), visit("06:25", "06:50", 10, "deep")]
+  var snapshots = run_with(Reading { ..ideal, ph: 7.601 }, 11 * 60, 11 * 60)
+  snapshots[25].action = Action { running: :acid, held: :chlorine }
+  expect draw(plan, snapshots).lines().last_items(10) == [
+    "Chlorine │",
+    "    Acid │ ▁",
+    "Both due │ +",
+    " No flow │            x",
+    "Visitors │▄█{" ".repeat(55)}▂▆▅",
+    "     Sun │",
+    "    Open │    {"━".repeat(30)}{" ".repeat(28)}━",
+    " Failing │            !",
+    "         └{"┬───────────".repeat(5)}┬──",
+    "          06:00       11:00       16:00       21:00       02:00       07:00",
+  ]
+}
+
+test "the shortest and the longest run fit in 80 columns" {
+  plan = Scenario { ..still_pool(), tested_at: time(each("08:00", "02:51", "08:01")) }
+  drawn = draw(plan, simulation.run(plan, plan.settings[0]))
+  expect drawn.lines().all(text => text.char_count() <= 80)
+}
