@@ -47,9 +47,12 @@ pub fn Pool.step(edit self, plan: Scenario, minute: Minute, pump: Pump?) {
   // No chemical is dosed while the circulation is stopped.
   proved require pump is none or every stop in plan.circulation_stops { not stop.covers(minute) }
 
+  // Half of the mixing comes on each side. If a dose came last, it would be read before any of it
+  // had spread, which overstates the gaps between zones.
+  @mix(plan, minutes: 0.5)
   @react(plan, minute)
-  @mix(plan)
   if plan.is_circulating(minute) { @circulate(plan, pump) }
+  @mix(plan, minutes: 0.5)
 }
 
 fn Pool.react(edit self, plan: Scenario, minute: Minute) {
@@ -81,12 +84,12 @@ fn visitors_per_m3(plan: Scenario, minute: Minute) -> List<F64> {
 }
 
 // The difference between two zones decays exponentially, so fast mixing can't overshoot.
-fn Pool.mix(edit self, plan: Scenario) {
+fn Pool.mix(edit self, plan: Scenario, minutes: F64) {
   for link in plan.mixing {
     (a, b) = (plan.zone_index(link.between.0), plan.zone_index(link.between.1))
     (volume_a, volume_b) = (plan.zones[a].volume_m3, plan.zones[b].volume_m3)
     equalizing_m3 = volume_a * volume_b / (volume_a + volume_b)
-    swapped_m3 = equalizing_m3 * share_per_minute(link.m3_per_hour / equalizing_m3)
+    swapped_m3 = equalizing_m3 * share_per_minute(minutes * link.m3_per_hour / equalizing_m3)
     (water_a, water_b) = (@waters[a], @waters[b])
     @waters[a] = water_a.blend(water_b, swapped_m3 / volume_a)
     @waters[b] = water_b.blend(water_a, swapped_m3 / volume_b)

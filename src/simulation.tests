@@ -1,6 +1,9 @@
 import ./fixtures { period, still_pool, time, visit, zone_of }
+import ./plain_model
 import ./pool { Pump }
-import ./scenario { AcidPump, ChlorinePump, Tuning }
+import ./scenario { AcidPump, ChlorinePump, Priority, Tuning }
+import ./scenario_file
+import ./schedule { Period }
 import ./water { Level }
 
 fn first_run(plan: Scenario) -> List<Snapshot> { run(plan, plan.settings[0]) }
@@ -79,6 +82,49 @@ test "the largest pumps can flood the smallest pool for two days" {
   plan.acid_pump = AcidPump { litres_per_hour: 10_000.0, strength_mol_per_litre: 1000.0 }
   plan.settings[0].chlorine = Tuning { target: 3.0 }
   plan.settings[0].ph = Tuning { target: 7.0 }
-  plan.settings[0].priority = each(scenario.Priority.all)
+  plan.settings[0].priority = each(Priority.all)
   expect first_run(plan).all(snapshot => -9.0 < snapshot.zones[0].ph < 23.0)
+}
+
+// The tolerances are about what a poolside photometer can tell apart.
+test "given the same doses, the example's water follows a plain model with finer steps" {
+  plan = scenario_file.parse(scenario_file.example)
+  var tanks = plain_model.fill(plan)
+  for snapshot in run(plan, plan.settings[each(0..plan.settings.size)]) {
+    for index, zone in snapshot.zones {
+      expect (water.to_float(zone.chlorine) - tanks[index].chlorine_mg_per_litre()).abs() < 0.05
+      expect (water.to_float(zone.ph) - tanks[index].ph()).abs() < 0.01
+    }
+
+    plain_model.advance(plan, edit tanks, snapshot.minute, snapshot.action.running)
+  }
+}
+
+test "on any day, the sensor shows the water of one line's worth of circulation ago" (
+  stops: [Period; 2],
+  swimmers: u8,
+  delay_minutes: u8,
+  setting: Setting,
+) {
+  var plan = with_lesson(delay_minutes)
+  plan.visitors[0].count = swimmers
+  plan.circulation_stops = copy stops[..]
+  plan.sensor.zone = "shallow"
+  var drawn = List.filled(Int(delay_minutes) + 1, fixtures.ideal)
+  for snapshot in run(plan, setting) {
+    if stops.any(stop => stop.covers(snapshot.minute)) {
+      expect snapshot.action == Action {}
+    } else {
+      drawn.push(snapshot.zones[0])
+    }
+
+    expect snapshot.shown == drawn[drawn.size - 1 - delay_minutes]
+  }
+}
+
+test "the pumps take no notice of water that never reaches the sampling line" {
+  var plan = with_lesson(20)
+  actions = first_run(plan).map(snapshot => snapshot.action)
+  plan.zones.push(zone_of("corner", 50.0, 0.0, chlorine: 0.0))
+  expect first_run(plan).map(snapshot => snapshot.action) == actions
 }
