@@ -1,0 +1,48 @@
+#!/bin/sh
+# Runs each command on a pool of 100 zones with 20 settings, over the longest possible run.
+set -eu
+
+zones=100
+settings=20
+water='{"chlorine": 2, "ph": 7.4, "alkalinity": 100}'
+ph='{"target": 7.4}'
+
+{
+  cat <<END
+{
+  "tested_at": "07:01",
+  "opening_hours": [{"from": "07:00", "to": "21:00"}],
+  "limits": {"chlorine": {"min": 1, "max": 3}, "ph": {"min": 7.2, "max": 7.6}},
+  "visitors": [{"from": "09:00", "to": "15:00", "count": 300, "zone": "z1"}],
+  "sensor": {"delay_minutes": 30},
+  "chlorine_pump": {"litres_per_hour": 40, "strength_g_per_litre": 140},
+  "acid_pump": {"litres_per_hour": 40, "strength_mol_per_litre": 2.9},
+  "zones": [
+END
+  for n in $(seq "$zones"); do
+    echo "{\"name\": \"z$n\", \"volume_m3\": 30, \"flow_m3_per_hour\": 10, \"water_test\": $water},"
+  done
+  echo '], "mixing": ['
+  for n in $(seq 2 "$zones"); do
+    echo "{\"between\": [\"z$((n - 1))\", \"z$n\"], \"m3_per_hour\": 50},"
+  done
+  echo '], "settings": ['
+  for n in $(seq "$settings"); do
+    echo "{\"name\": \"s$n\", \"chlorine\": {\"target\": 2, \"band\": $n}, \"ph\": $ph},"
+  done
+  echo ']}'
+} > large.jsonc
+
+# The crowd strips the first zone of chlorine under every setting.
+code=0
+"$PROGRAM" compare large.jsonc > out || code=$?
+test "$code" = 1
+test "$(grep -c FAIL out)" = "$settings"
+
+code=0
+"$PROGRAM" show large.jsonc s1 > out || code=$?
+test "$code" = 1
+grep -q 'z1  *chlorine low' out
+
+"$PROGRAM" csv large.jsonc s1 > out
+test "$(wc -l < out)" -eq 2881
