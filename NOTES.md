@@ -13,3 +13,14 @@
 4. The controllers know only what has come down the sampling line.
 5. Moving water around never makes or loses chemical, and the use that's reported is what went into the pool.
 6. A setting that fails is never ranked above one that passes, and is never recommended.
+
+## Other rules
+- The water is checked once a minute, to the nearest 0.001 mg/L and 0.001 pH. A reading that's exactly on a limit is within it.
+- The moments of opening and of closing are both checked, and each check counts as one minute. The share of time in limits is rounded down, so only a pass shows 100%.
+- A period whose two times are the same lasts all day. Opening periods that touch or overlap count as one. A pool that never closes runs for 24 hours, and has no recovery.
+- A recovery is measured from when every zone is back within the limits and stays there until the opening.
+- Chemical use covers the whole run, including the night. Settings that tie stay in the scenario's order.
+- The sampling line starts full of the tested water. While the circulation is stopped, the line, the sensor's reading and the controllers all freeze, and they carry on from there afterwards.
+- A pump runs at its full rate for a whole minute, or not at all. One that has to wait keeps that turn for as long as its controller wants any chemical, but builds up no backlog. When the pumps alternate, chlorine has the first turn.
+- Opening hours don't limit the visitors, so a group may swim while the pool is closed.
+- A scenario is refused if it has an unknown field, a repeated name, a water test that's chemically impossible, no zone with a flow of at least 0.001 m³/h, or a number far outside any real pool's.
