@@ -52,13 +52,13 @@ It leaves out stabilizer (cyanuric acid), combined chlorine, temperature, fresh 
 
 Proved for every run that finishes:
 - No pump runs in a step when the circulation is stopped.
-- When both pumps are due, one runs and the other waits. A step's type has room for only one running pump.
+- The two pumps never run in the same step, since a step's type has room for only one. Asked for both, the interlock runs one and holds the other.
 - A setting passes exactly when every zone's simulated reading is within the limits at every minute of opening hours, whatever the sensor shows. A run skips no minute and no zone, and lasts at least a day.
 - The ranking never puts a setting that fails above one that passes, and the one that it recommends passes.
 
 Only tested:
 - The chemistry and the movement of water, against hand calculations and a separate model with finer steps. That includes that mixing makes and loses nothing, and that the reported use is what went in.
-- The sampling delay, that the controllers act on nothing else, and how much they dose.
+- The sampling delay, that the controllers act on nothing else, and when each pump is due.
 - Recovery times, the list of breaches, and the rest of the ranking's order.
 - Reading the scenario, the exit codes, and all that's printed.
 
