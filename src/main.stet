@@ -3,11 +3,15 @@ import cli
 import io
 import system
 import ./comparison
+import ./pool
 import ./report
 import ./scenario { Scenario, Setting }
 import ./scenario_file
 import ./simulation
 import ./spreadsheet
+
+// The rules for dosing are proved of `simulation.run`, so nothing else may step a pool.
+claim never uses pool.Pool.step except [simulation.run]
 
 // Steps chlorine and pH through a pool's day, to show how its two dosing controllers behave.
 type Command =

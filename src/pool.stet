@@ -34,7 +34,12 @@ pub fn Pool.new(plan: Scenario) -> Pool {
   }
 }
 
-pub fn Pool.readings(self) -> List<Reading> { @waters.map(zone => zone.reading()) }
+pub fn Pool.readings(self) -> List<Reading> {
+  claim result.size == @waters.size
+  claim every index, zone in @waters { result[index] == zone.reading() }
+
+  @waters.map(zone => zone.reading())
+}
 
 // The water that's at the mouth of the sampling line.
 pub fn Pool.sample(self, plan: Scenario) -> Reading {
@@ -47,12 +52,26 @@ pub fn Pool.step(edit self, plan: Scenario, minute: Minute, pump: Pump?) {
   // No chemical is dosed while the circulation is stopped.
   proved require pump is none or every stop in plan.circulation_stops { not stop.covers(minute) }
 
+  // A step draws one dose from the pump that it's given, and none from the other.
+  claim chemical.calls.size == if pump is none { 0 } else { 1 }
+  claim before chemical(_, dosed) { pump == dosed }
+  claim never uses water.hypochlorite except [chemical]
+  claim never uses water.strong_acid except [chemical]
+
   // Half of the mixing comes on each side. If a dose came last, it would be read before any of it
   // had spread, which overstates the gaps between zones.
   @mix(plan, minutes: 0.5)
   @react(plan, minute)
   if plan.is_circulating(minute) { @circulate(plan, pump) }
   @mix(plan, minutes: 0.5)
+}
+
+// The pool one step later, for claims, which can't call `step` itself.
+pub fn Pool.stepped(self, plan: Scenario, minute: Minute, pump: Pump?) -> Pool? {
+  if pump is not none and not plan.is_circulating(minute) { return none }
+  var next = copy self
+  next.step(plan, minute, pump)
+  next
 }
 
 fn Pool.react(edit self, plan: Scenario, minute: Minute) {

@@ -22,6 +22,15 @@ pub fn last_minute(plan: Scenario) -> Minute {
   day_later
 }
 
+// Replays these minutes on the tested water, with one step for each, and just the pump that ran.
+spec fn pool_after(plan: Scenario, earlier: [Snapshot]) -> Pool? {
+  last = earlier.last() else return tested_pool(plan)
+  before = try pool_after(plan, earlier[..earlier.size - 1])
+  before.stepped(plan, last.minute, last.action.running)
+}
+
+fn tested_pool(plan: Scenario) -> Pool? { Pool(plan) }
+
 pub fn run(plan: Scenario, setting: Setting) -> List<Snapshot> {
   // No minute and no zone is left out.
   claim result.size == last_minute(plan) - plan.tested_at.minute + 1
@@ -34,10 +43,18 @@ pub fn run(plan: Scenario, setting: Setting) -> List<Snapshot> {
       or every stop in plan.circulation_stops { not stop.covers(snapshot.minute) }
   }
 
+  // Each zone's reading is of the pool's own water, which has had one step for each earlier minute,
+  // and no dose but those that are recorded.
+  claim every step in 0..result.size {
+    pool_after(plan, result[..step]) is some(pool) and result[step].zones == pool.readings()
+  }
+
   var pool = Pool(plan), controllers = Controllers(setting), snapshots = List<Snapshot>()
   var sensor = Sensor(plan.sensor, pool.sample(plan))
   end = last_minute(plan)
   for minute in plan.tested_at.minute..end + 1 {
+    invariant pool_after(plan, snapshots) is some(replayed) and identical(replayed, pool)
+
     is_circulating = plan.is_circulating(minute)
 
     // It's the circulation that drives the sampling line.
