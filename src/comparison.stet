@@ -28,6 +28,10 @@ pub data Outcome {
 }
 
 pub fn summarize(plan: Scenario, setting: Setting, snapshots: [Snapshot]) -> Outcome {
+  // Each pump is charged for just the steps in which it ran.
+  claim result.chlorine.run_minutes == snapshots.count(step => step.action.running == :chlorine)
+  claim result.acid.run_minutes == snapshots.count(step => step.action.running == :acid)
+
   Outcome {
     setting,
     verdict: verdict.judge(plan, snapshots),
@@ -39,14 +43,57 @@ pub fn summarize(plan: Scenario, setting: Setting, snapshots: [Snapshot]) -> Out
 
 // This is none for a pool that never closes.
 pub fn Outcome.tightest_recovery(self) -> Recovery? {
+  claim (result is none) == @openings.is_empty()
+  claim if result is some(tightest) {
+    @openings.any(opening => opening.recovery == tightest)
+      and every opening in @openings { recovery.is_no_worse(opening.recovery, tightest) }
+  }
+
   @openings.max_by(opening => opening.recovery.rank())?.recovery
+}
+
+// Time outside the limits counts first, then the litres of both chemicals, and then recovery.
+spec fn is_no_worse(a: Outcome, b: Outcome) -> Bool {
+  a_litres = a.chlorine.litres.units + a.acid.litres.units
+  b_litres = b.chlorine.litres.units + b.acid.litres.units
+  if a.verdict.outside_minutes != b.verdict.outside_minutes {
+    a.verdict.outside_minutes < b.verdict.outside_minutes
+  } else if a_litres != b_litres {
+    a_litres < b_litres
+  } else {
+    recovery.is_no_worse(
+      a.tightest_recovery() else :not_needed,
+      b.tightest_recovery() else :not_needed,
+    )
+  }
 }
 
 // Runs every setting, and returns the best first.
 pub fn compare(plan: Scenario) -> List<Outcome> {
+  // No setting is left out or made up.
   claim result.size == plan.settings.size
+  claim every setting in plan.settings {
+    any outcome in result { outcome.setting == setting }
+  }
 
-  // Each verdict is the right one for that setting's own run.
+  claim every outcome in result { plan.settings.has(outcome.setting) }
+
+  claim every later in 0..result.size {
+    every earlier in 0..later { is_no_worse(result[earlier], result[later]) }
+  }
+
+  // A setting that fails is never above one that passes.
+  claim every later in 0..result.size {
+    every earlier in 0..later {
+      if result[later].verdict.passes() { result[earlier].verdict.passes() }
+    }
+  }
+
+  // Each outcome sums up that setting's own run, and has the right verdict for it.
+  claim every outcome in result {
+    outcome == summarize(plan, outcome.setting, simulation.run(plan, outcome.setting))
+  }
+
   claim every outcome in result {
     outcome.verdict.passes() == keeps_limits_while_open(plan, simulation.run(plan, outcome.setting))
   }
@@ -76,7 +123,8 @@ fn ranked(outcomes: [Outcome]) -> List<Outcome> {
 
 pub fn recommended(ranking: [Outcome]) -> Outcome? {
   claim (result is none) == not ranking.any(outcome => outcome.verdict.passes())
-  claim if result is some(best) { best.verdict.passes() }
+  claim if result is some(best) { best.verdict.passes() and ranking.has(best) }
+  claim if ranking.first() is some(top) and top.verdict.passes() { result == top }
 
   ranking.first_where(outcome => outcome.verdict.passes())
 }

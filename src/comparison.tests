@@ -30,6 +30,22 @@ test "settings rank by time within limits, then chemical use, then recovery" {
   expect recommended(best_first[4..]) is none
 }
 
+test "chemical use is the litres of both chemicals together" {
+  best_first = [(2, 2), (4, 1), (1, 5)].map(((chlorine, acid)) => {
+    var outcome = outcome_of("{chlorine} and {acid}", 0, Litres(acid), :not_needed)
+    outcome.chlorine.litres = Litres(chlorine)
+    outcome
+  })
+
+  expect ranked(best_first.reversed()) == best_first
+}
+
+test "the tightest recovery may be the first one" {
+  var outcome = outcome_of("late start", 0, 1.0, :in_time(90))
+  outcome.openings[0].recovery = :in_time(5)
+  expect outcome.tightest_recovery() == :in_time(5)
+}
+
 test "a tie keeps the scenario's order" {
   tied = [outcome_of("b", 0, 1.0, :not_needed), outcome_of("a", 0, 1.0, :not_needed)]
   expect ranked(tied) == tied

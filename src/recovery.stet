@@ -9,6 +9,14 @@ pub type Recovery =
   | in_time(spare_minutes: Size)  // every zone was back within them by then, and stayed there
   | missed
 
+pub spec fn is_no_worse(a: Recovery, b: Recovery) -> Bool {
+  match (a, b) {
+    (:not_needed, _) | (_, :missed) => true
+    (:in_time(a_spare), :in_time(b_spare)) => a_spare >= b_spare
+    else => false
+  }
+}
+
 // Better recoveries sort first.
 pub fn Recovery.rank(self) -> (Int, Int) {
   match self {
