@@ -9,6 +9,7 @@ import ./scenario { Scenario, Setting }
 import ./scenario_file
 import ./simulation
 import ./spreadsheet
+import ./verdict { keeps_limits_while_open }
 
 // The rules for dosing are proved of `simulation.run`, so nothing else may step a pool.
 claim never uses pool.Pool.step except [simulation.run]
@@ -33,12 +34,22 @@ fn load(file: cli.FileOrDash) -> Scenario {
 }
 
 fn find_setting(plan: Scenario, name: Str) -> Setting {
+  claim succeeds == plan.settings.any(setting => setting.name == name)
+  claim if succeeds { result.name == name and plan.settings.has(result) }
+
   if plan.settings.first_where(setting => setting.name == name) is some(found) { return found }
   names = plan.settings.map(setting => setting.name).join(", ")
   fail BadInput { message: "no setting is named \"{name}\" (the scenario has {names})" }
 }
 
 fn compare(plan: Scenario) -> Output {
+  claim result.text == report.ranking(plan, comparison.compare(plan))
+
+  // It's failing exactly when no setting keeps the limits.
+  claim result.is_failing == every setting in plan.settings {
+    not keeps_limits_while_open(plan, simulation.run(plan, setting))
+  }
+
   outcomes = comparison.compare(plan)
   Output {
     text: report.ranking(plan, outcomes),
@@ -47,6 +58,14 @@ fn compare(plan: Scenario) -> Output {
 }
 
 fn show(plan: Scenario, name: Str) -> Output {
+  claim succeeds == plan.settings.any(setting => setting.name == name)
+
+  // The exit code and the closing words both follow the rule for passing.
+  claim if succeeds {
+    passes = keeps_limits_while_open(plan, simulation.run(plan, find_setting(plan, name)))
+    result.is_failing == not passes and report.ends_with_verdict(result.text, passes)
+  }
+
   setting = find_setting(plan, name)
   snapshots = simulation.run(plan, setting)
   outcome = comparison.summarize(plan, setting, snapshots)
@@ -58,6 +77,15 @@ fn export(plan: Scenario, name: Str) -> Output {
 }
 
 fn run(command: Command) -> Output {
+  // Each command's output is for the scenario in its own file, and is passed on unchanged.
+  claim if succeeds and command is :compare(file) {
+    any load(source) returned plan { source == file and result == compare(plan) }
+  }
+
+  claim if succeeds and command is :show(file, name) {
+    any load(source) returned plan { source == file and result == show(plan, name) }
+  }
+
   match command {
     :example => Output { text: scenario_file.example }
     :compare(file) => compare(load(file))
@@ -67,6 +95,12 @@ fn run(command: Command) -> Output {
 }
 
 fn main() -> u8 {
+  // Unless it's lost, the command's output is all that's printed, and it sets the exit code.
+  claim every run(_) returned output {
+    result == 3
+      or (result == if output.is_failing { 1 } else { 0 } and io.printed() == output.text.bytes)
+  }
+
   command = cli.read<Command>("pool-trainer") catch e { return cli.report(e) }
   output = run(command) catch e {
     return io.report(2, "pool-trainer: {system.unquoted_line(e.message)}")

@@ -47,6 +47,36 @@ test "show exits with 0 for a pass, and with 1 for a fail" with scenarios {
   })
 }
 
+// The pumps are off and the pool never closes, so the water stays as it was tested.
+fn idle_pool(chlorine: Str) -> Text {
+  """
+    \{
+      "tested_at": "05:00",
+      "opening_hours": [\{ "from": "00:00", "to": "24:00" }],
+      "limits": \{ "chlorine": \{ "min": 1, "max": 3 }, "ph": \{ "min": 7.2, "max": 7.6 } },
+      "zones": [\{
+        "name": "all", "volume_m3": 100, "flow_m3_per_hour": 30,
+        "water_test": \{ "chlorine": {chlorine}, "ph": 7.4, "alkalinity": 100 }
+      }],
+      "rates": \{ "chlorine_decay_per_hour": 0, "degassing_per_hour": 0 },
+      "sensor": \{ "delay_minutes": 5 },
+      "chlorine_pump": \{ "litres_per_hour": 0, "strength_g_per_litre": 140 },
+      "acid_pump": \{ "litres_per_hour": 0, "strength_mol_per_litre": 3 },
+      "settings": [\{ "name": "idle", "chlorine": \{ "target": 2 }, "ph": \{ "target": 7.4 } }]
+    }
+    """
+}
+
+test "show and compare agree at the limit, on a breach that the sensor shows too" with scenarios {
+  (chlorine, exit_code, word) = each(("1.000", u8(0), "PASS"), ("0.999", u8(1), "FAIL"))
+  with_tool(() => {
+    shown = run_command("show - idle", input: idle_pool(chlorine))
+    expect shown.exit_code == exit_code and shown.stdout.contains("\n{word}: ")
+    compared = run_command("compare -", input: idle_pool(chlorine))
+    expect compared.exit_code == exit_code and compared.stdout.contains("\nidle     {word} ")
+  })
+}
+
 test "csv has a row for each minute" with scenarios {
   with_tool(() => {
     sheet = run_command("csv pool on-off")
@@ -64,6 +94,8 @@ test "bad input exits with 2, and prints only the reason" with scenarios {
   with_tool(() => {
     expect run_command("csv x steady") == refusal(`"x": no such file or folder`)
     expect run_command("csv - steady", input: "\{}") == refusal("tested_at: is needed")
+    expect run_command("show pool stead").exit_code == 2
+    expect run_command("compare").exit_code == 2
     expect run_command("csv pool x")
       == refusal(`no setting is named "x" (the scenario has on-off, eager, steady, thrifty)`)
   })

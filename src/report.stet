@@ -10,6 +10,20 @@ import ./verdict { Verdict }
 import ./water { Level, Reading }
 
 pub fn ranking(plan: Scenario, outcomes: [Outcome]) -> Text {
+  // The table has a row for each outcome, in the same order, with its name and its verdict.
+  claim before unicode.format_table(rows) {
+    rows.size == outcomes.size + 1 and every index, outcome in outcomes {
+      rows[index + 1] is [name, word, ..]
+        and name == outcome.setting.name
+        and word == if outcome.verdict.passes() { "PASS" } else { "FAIL" }
+    }
+  }
+
+  claim match comparison.recommended(outcomes) {
+    some(best) => result.ends_with("\nBest setting that passes: {best.setting.name}\n")
+    none => result.ends_with("\nNo setting passes.\n")
+  }
+
   var rows: List<List<Text>> = [
     ["Setting", "Verdict", "In limits", "Outside", "Unseen", "Chlorine", "Acid", "Recovery"],
   ]
@@ -47,8 +61,20 @@ fn ranking_row(outcome: Outcome) -> List<Text> {
   ]
 }
 
+// Whether a day's report closes with the words for a pass, or else with those for a fail.
+pub spec fn ends_with_verdict(text: [u8], passes: Bool) -> Bool {
+  if passes {
+    text.ends_with("PASS: every zone stayed within the limits throughout opening hours.\n")
+  } else {
+    text.contains("FAIL: some zone was outside the limits for ")
+      and text.ends_with(" of that, the sensor showed nothing wrong.\n")
+  }
+}
+
 // One setting's day in full.
 pub fn day(plan: Scenario, outcome: Outcome, snapshots: [Snapshot]) -> Text {
+  claim ends_with_verdict(result, outcome.verdict.passes())
+
   sections = [
     setting_section(plan, outcome),
     chart.draw(plan, snapshots),
@@ -149,6 +175,8 @@ fn recovery_section(outcome: Outcome) -> Text {
 }
 
 fn verdict_section(judged: Verdict) -> Text {
+  claim ends_with_verdict(result, judged.passes())
+
   if judged.passes() {
     return "PASS: every zone stayed within the limits throughout opening hours.\n"
   }

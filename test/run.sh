@@ -32,3 +32,7 @@ expect_text err 'no such file or folder'
 
 expect_exit 0 "$PROGRAM" --help
 expect_text out usage
+
+# Output that's lost outweighs a setting that fails.
+expect_exit 3 sh -c '"$PROGRAM" show pool.jsonc on-off > /dev/full'
+expect_text err 'the output is incomplete'
