@@ -21,6 +21,7 @@
 - A recovery is measured from when every zone is back within the limits and stays there until the opening.
 - Chemical use covers the whole run, including the night. Settings that tie stay in the scenario's order.
 - The sampling line starts full of the tested water. While the circulation is stopped, the line, the sensor's reading and the controllers all freeze, and they carry on from there afterwards.
-- A pump runs at its full rate for a whole minute, or not at all. One that has to wait keeps that turn for as long as its controller wants any chemical, but builds up no backlog. When the pumps alternate, chlorine has the first turn.
+- A pump runs at its full rate for a whole minute, or not at all. One that has to wait keeps that turn for as long as its controller wants any chemical, but builds up no backlog. A controller that wants none forgets all that its pump was owed.
+- When the pumps alternate, chlorine has the first turn. After that, the pump that ran most recently is the one that waits.
 - Opening hours don't limit the visitors, so a group may swim while the pool is closed.
 - A scenario is refused if it has an unknown field, a repeated name, a water test that's chemically impossible, no zone with a flow of at least 0.001 m³/h, or a number far outside any real pool's.

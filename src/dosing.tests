@@ -52,6 +52,19 @@ test "a held pump keeps its turn, and builds up no backlog" {
   expect controllers.pumping(Reading { chlorine: 2.0, ph: 7.6 }, 5) == "A...A"
 }
 
+test "a held pump loses its turn once its chemical isn't wanted" {
+  var controllers = Controllers(Setting { ..on_off, priority: :chlorine })
+  expect controllers.pumping(needs_both, 3) == "CCC"
+  expect controllers.pumping(on_target, 2) == ".."
+}
+
+test "part of a turn is forgotten once the chemical isn't wanted" {
+  var controllers = with_chlorine(Tuning { target: 2.0, band: 2.0 })
+  expect controllers.pumping(needs_chlorine, 3) == "..."
+  expect controllers.pumping(on_target, 1) == "."
+  expect controllers.pumping(needs_chlorine, 4) == "...C"
+}
+
 test "the reset builds up, keeps dosing on target, and stops at the pump's full rate" {
   var controllers = with_chlorine(Tuning { target: 2.0, band: 2.0, reset_minutes: 2 })
   expect controllers.pumping(needs_chlorine, 100) == ".." + "C".repeat(98)
@@ -64,4 +77,66 @@ test "a stop in circulation neither doses nor winds the reset up" {
   var controllers = with_chlorine(Tuning { target: 2.0, band: 2.0, reset_minutes: 2 })
   expect controllers.pumping(needs_both, 60, is_circulating: false) == ".".repeat(60)
   expect controllers.pumping(on_target, 3) == "..."
+}
+
+// A model of one controller in whole numbers, where 64 is a full step of pumping. Bands and errors
+// are in quarters, and the test's divide evenly, so the real floats have nothing to round.
+data Model { band: Int, reset_minutes: Int, reset: Int = 0, owed: Int = 0 }
+
+fn Model.is_due_after(edit self, error: Int) -> Bool {
+  var wanted = error.sign() * 64
+  if @band > 0 { wanted = error * 64 / @band }
+  if @reset_minutes > 0 { @reset = (@reset + wanted / @reset_minutes).clamp(0, 64) }
+  wanted = min(wanted + @reset, 64)
+  if wanted <= 0 { @owed = 0 } else if @owed < 64 { @owed += wanted }
+  @owed >= 64
+}
+
+fn quarters(count: Int) -> Level { Level.units(250 * count) }
+
+fn Model.tuning(self) -> Tuning {
+  Tuning { target: 7.0, band: quarters(@band), reset_minutes: u32(@reset_minutes) }
+}
+
+table Mode    | band: Int | reset_minutes: Int {
+  switched    | 0         | 0
+  narrow      | 4         | 0
+  wide        | 16        | 0
+  quick_reset | 8         | 1
+  slow_reset  | 4         | 4
+}
+
+type Quarters = Int where -6 <= it <= 10
+data Spell { chlorine: Quarters, ph: Quarters, steps: Int where 1 <= it <= 20, is_stopped: Bool }
+
+test "the controllers agree with a model in whole numbers" (
+  modes: [Mode; 2],
+  priority: Priority,
+  spells: List<Spell>,
+) {
+  var models = modes.map(mode => Model { band: mode.band, reset_minutes: mode.reset_minutes })
+  setting = Setting { name: "any", chlorine: models[0].tuning(), ph: models[1].tuning(), priority }
+  var controllers = Controllers(setting), letters = "", expected = ""
+  for spell in spells {
+    shown = Reading { chlorine: 7.0 - quarters(spell.chlorine), ph: 7.0 + quarters(spell.ph) }
+    letters += controllers.pumping(shown, spell.steps, not spell.is_stopped)
+    for _ in 0..spell.steps {
+      is_chlorine_due = not spell.is_stopped and models[0].is_due_after(spell.chlorine)
+      is_acid_due = not spell.is_stopped and models[1].is_due_after(spell.ph)
+      is_acids_turn =
+        priority == :acid or (priority == :alternate and expected.trim_chars(".").ends_with("C"))
+
+      if is_acid_due and (is_acids_turn or not is_chlorine_due) {
+        models[1].owed -= 64
+        expected += "A"
+      } else if is_chlorine_due {
+        models[0].owed -= 64
+        expected += "C"
+      } else {
+        expected += "."
+      }
+    }
+  }
+
+  expect letters == expected
 }

@@ -49,11 +49,25 @@ pub fn run(plan: Scenario, setting: Setting) -> List<Snapshot> {
     pool_after(plan, result[..step]) is some(pool) and result[step].zones == pool.readings()
   }
 
+  // A pump rests when the sensor shows enough of its chemical, and is due when it shows far too
+  // little.
+  claim every snapshot in result[..result.size - 1] {
+    if plan.is_circulating(snapshot.minute) {
+      dosing.answers_the_sensor(snapshot.action, setting, snapshot.shown)
+    }
+  }
+
   var pool = Pool(plan), controllers = Controllers(setting), snapshots = List<Snapshot>()
   var sensor = Sensor(plan.sensor, pool.sample(plan))
   end = last_minute(plan)
   for minute in plan.tested_at.minute..end + 1 {
     invariant pool_after(plan, snapshots) is some(replayed) and identical(replayed, pool)
+    invariant controllers.follows(setting)
+    invariant every snapshot in snapshots {
+      if snapshot.minute < end and plan.is_circulating(snapshot.minute) {
+        dosing.answers_the_sensor(snapshot.action, setting, snapshot.shown)
+      }
+    }
 
     is_circulating = plan.is_circulating(minute)
 
