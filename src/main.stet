@@ -77,7 +77,7 @@ fn export(plan: Scenario, name: Str) -> Output {
 }
 
 fn run(command: Command) -> Output {
-  // Each command's output is for the scenario in its own file, and is passed on unchanged.
+  // A verdict is for the scenario in the file that was named, and is passed on unchanged.
   claim if succeeds and command is :compare(file) {
     any load(source) returned plan { source == file and result == compare(plan) }
   }

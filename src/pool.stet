@@ -17,6 +17,10 @@ pub fn dose_litres(plan: Scenario, pump: Pump) -> F64 {
 }
 
 fn chemical(plan: Scenario, pump: Pump) -> Water {
+  // Each pump delivers its own chemical, and none of the other's.
+  claim water.hypochlorite.calls.size == if pump == :chlorine { 1 } else { 0 }
+  claim water.strong_acid.calls.size == if pump == :acid { 1 } else { 0 }
+
   match pump {
     :chlorine => water.hypochlorite(plan.chlorine_pump.strength_g_per_litre)
     :acid => water.strong_acid(plan.acid_pump.strength_mol_per_litre)
@@ -64,14 +68,6 @@ pub fn Pool.step(edit self, plan: Scenario, minute: Minute, pump: Pump?) {
   @react(plan, minute)
   if plan.is_circulating(minute) { @circulate(plan, pump) }
   @mix(plan, minutes: 0.5)
-}
-
-// The pool one step later, for claims, which can't call `step` itself.
-pub fn Pool.stepped(self, plan: Scenario, minute: Minute, pump: Pump?) -> Pool? {
-  if pump is not none and not plan.is_circulating(minute) { return none }
-  var next = copy self
-  next.step(plan, minute, pump)
-  next
 }
 
 fn Pool.react(edit self, plan: Scenario, minute: Minute) {

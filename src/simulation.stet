@@ -1,6 +1,7 @@
 // Runs one setting through the day, a minute at a time.
 import ./dosing { Action, Controllers }
 import ./pool { Pool }
+import ./replay { controllers_after, pool_after, sensor_after }
 import ./scenario { Scenario, Setting }
 import ./schedule { Minute, minutes_per_day }
 import ./sensor { Sensor }
@@ -12,7 +13,11 @@ pub data Snapshot { minute: Minute, zones: List<Reading>, shown: Reading, action
 // A run lasts a full day and then until the next opening, so that it takes in all of the opening
 // hours and the recovery from them. If the pool never closes, it lasts just the day.
 pub fn last_minute(plan: Scenario) -> Minute {
-  claim result >= plan.tested_at.minute + 1440
+  spec earliest = plan.tested_at.minute + 1440
+  claim result >= earliest
+  claim every minute in earliest..result { not plan.opens_at(minute) }
+  claim plan.opens_at(result)
+    or every minute in earliest..earliest + 1440 { not plan.opens_at(minute) }
 
   day_later = plan.tested_at.minute + minutes_per_day
   for minute in day_later..day_later + minutes_per_day {
@@ -21,15 +26,6 @@ pub fn last_minute(plan: Scenario) -> Minute {
 
   day_later
 }
-
-// Replays these minutes on the tested water, with one step for each, and just the pump that ran.
-spec fn pool_after(plan: Scenario, earlier: [Snapshot]) -> Pool? {
-  last = earlier.last() else return tested_pool(plan)
-  before = try pool_after(plan, earlier[..earlier.size - 1])
-  before.stepped(plan, last.minute, last.action.running)
-}
-
-fn tested_pool(plan: Scenario) -> Pool? { Pool(plan) }
 
 pub fn run(plan: Scenario, setting: Setting) -> List<Snapshot> {
   // No minute and no zone is left out.
@@ -49,6 +45,19 @@ pub fn run(plan: Scenario, setting: Setting) -> List<Snapshot> {
     pool_after(plan, result[..step]) is some(pool) and result[step].zones == pool.readings()
   }
 
+  // The reading that's recorded is the sampling line's, and the controllers act on nothing else.
+  claim every step in 0..result.size {
+    sensor_after(plan, result[..step + 1]) is some(sensor) and result[step].shown == sensor.shown()
+  }
+
+  claim every step in 0..result.size - 1 {
+    controllers_after(plan, setting, result[..step + 1]) is some((_, action))
+      and result[step].action == action
+  }
+
+  // The run ends as its last minute begins, so that one has no dose to be charged for.
+  claim result[result.size - 1].action == Action {}
+
   // A pump rests when the sensor shows enough of its chemical, and is due when it shows far too
   // little.
   claim every snapshot in result[..result.size - 1] {
@@ -62,6 +71,24 @@ pub fn run(plan: Scenario, setting: Setting) -> List<Snapshot> {
   end = last_minute(plan)
   for minute in plan.tested_at.minute..end + 1 {
     invariant pool_after(plan, snapshots) is some(replayed) and identical(replayed, pool)
+    invariant sensor_after(plan, snapshots) is some(replayed) and identical(replayed, sensor)
+
+    // The prover can guess this one, but without it a mistake here takes minutes to be reported.
+    invariant every step in 0..snapshots.size {
+      pool_after(plan, snapshots[..step]) is some(then_pool)
+        and snapshots[step].zones == then_pool.readings()
+        and sensor_after(plan, snapshots[..step + 1]) is some(then_sensor)
+        and snapshots[step].shown == then_sensor.shown()
+    }
+
+    invariant minute > end
+      or (controllers_after(plan, setting, snapshots) is some((replayed, _))
+        and identical(replayed, controllers))
+    invariant every step in 0..min(snapshots.size, end - plan.tested_at.minute) {
+      controllers_after(plan, setting, snapshots[..step + 1]) is some((_, action))
+        and snapshots[step].action == action
+    }
+
     invariant controllers.follows(setting)
     invariant every snapshot in snapshots {
       if snapshot.minute < end and plan.is_circulating(snapshot.minute) {
