@@ -1,5 +1,8 @@
 import ./fixtures { period, still_pool, zone_of }
-import ./scenario { Tuning }
+import ./pool { Pool }
+import ./scenario { Mixing, Tuning }
+import ./schedule { Period }
+import ./water { Water }
 
 fn outcome_of(name: Str, outside_minutes: Size, acid: Litres, overnight: Recovery) -> Outcome {
   Outcome {
@@ -62,6 +65,37 @@ test "the chlorine that's reported is what the pool gained" {
   for zone in snapshots[snapshots.size - 1].zones {
     expect (zone.chlorine - 2.0).units * 4 == usage.litres.units
   }
+}
+
+// With no sun, swimmers or decay, only a pump can change what the pool holds. A litre of one has
+// 100 g of chlorine, and a litre of the other has 3 mol of acid.
+test "on any day, the litres that are reported of each chemical are what the pool gained" (
+  volumes: [u8; 2],
+  flows: [u16; 2],
+  rates: [u8; 2],
+  stop: Period,
+  setting: Setting,
+) {
+  var plan = Scenario { ..still_pool(), circulation_stops: [stop] }
+  plan.zones = List.filled_by(2, index => {
+    zone_of("{index}", F64(volumes[index]) + 0.1, F64(flows[index]) + 0.01)
+  })
+
+  plan.mixing = [Mixing { between: ("0", "1"), m3_per_hour: 40.0 }]
+  plan.chlorine_pump.litres_per_hour = F64(rates[0])
+  plan.acid_pump.litres_per_hour = F64(rates[1])
+  snapshots = simulation.run(plan, setting)
+  var pool = Pool(plan), gained = Water {}
+  for snapshot in snapshots { pool.step(plan, snapshot.minute, snapshot.action.running) }
+  for index, zone in plan.zones {
+    gained = gained.plus(pool.waters[index].plus(Pool(plan).waters[index], -1.0), zone.volume_m3)
+  }
+
+  // The report is to the nearest millilitre.
+  outcome = summarize(plan, setting, snapshots)
+  acid_mol = gained.chlorine / 70.906 * 1.05 - gained.alkalinity
+  expect (gained.chlorine / 100.0 * 1000.0 - F64(outcome.chlorine.litres.units)).abs() < 0.501
+  expect (acid_mol / 3.0 * 1000.0 - F64(outcome.acid.litres.units)).abs() < 0.501
 }
 
 test "a dead corner fails a setting whose sensor never leaves the limits" {

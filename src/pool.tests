@@ -79,6 +79,12 @@ test "visitors use chlorine where they swim" {
   expect after(plan, 600).chlorine() == [0.8, 1.8]
 }
 
+test "groups in the same zone add up" {
+  var plan = Scenario { ..still_pool(), circulation_stops: [period("00:00", "24:00")] }
+  plan.visitors = [visit("00:00", "01:00", 10, "shallow"), visit("00:00", "01:00", 15, "shallow")]
+  expect after(plan, 600).chlorine() == [1.0, 2.0]
+}
+
 test "sunlight takes chlorine by day, and not from the shade" {
   var plan = still_pool()
   plan.circulation_stops = [period("00:00", "24:00")]
@@ -88,6 +94,13 @@ test "sunlight takes chlorine by day, and not from the shade" {
 
   // Half a sine wave averages 2/π of its peak, which leaves 2 exp(-2/π).
   expect after(plan, 240).chlorine() == [1.058, 2.0]
+}
+
+test "sunlight that crosses midnight peaks halfway through, and is taken in the middle of a step" {
+  sunlight = Sunlight { period: Flat(period("23:59", "00:02")), peak_loss_per_hour: 1.0 }
+  plan = Scenario { ..still_pool(), sunlight }
+  losses = [1438, 1439, 1440, 1441, 1442].map(minute => level(plan.sun_loss_per_hour(minute)))
+  expect losses == [0.0, 0.5, 1.0, 0.5, 0.0]
 }
 
 test "the sample is from the named zone, or else from all of the outflow" {

@@ -1,9 +1,13 @@
+import json
+import ./comparison
 import ./fixtures { period, still_pool, time, visit, zone_of }
 import ./plain_model
 import ./pool { Pump }
+import ./report
 import ./scenario { AcidPump, ChlorinePump, Priority, Tuning }
 import ./scenario_file
 import ./schedule { Period }
+import ./spreadsheet
 import ./water { Level }
 
 fn first_run(plan: Scenario) -> List<Snapshot> { run(plan, plan.settings[0]) }
@@ -127,4 +131,36 @@ test "the pumps take no notice of water that never reaches the sampling line" {
   actions = first_run(plan).map(snapshot => snapshot.action)
   plan.zones.push(zone_of("corner", 50.0, 0.0, chlorine: 0.0))
   expect first_run(plan).map(snapshot => snapshot.action) == actions
+}
+
+// Mends the names and water tests that a generated scenario would be refused for.
+fn made_acceptable(take plan: Scenario) -> Scenario {
+  for index in 0..plan.zones.size { plan.zones[index].name = "{index}" }
+  last = "{plan.zones.size - 1}"
+  for edit zone in plan.zones {
+    if zone.water_test.water() is none { zone.water_test.alkalinity = 1.0e6 }
+  }
+
+  if plan.zones.size == 1 { plan.mixing.clear() }
+  for edit link in plan.mixing { link.between = ("0", last) }
+  for edit group in plan.visitors {
+    if group.zone is not none { group.zone = last }
+  }
+
+  if plan.sensor.zone is not none { plan.sensor.zone = last }
+  plan.settings.truncate(1)
+  plan
+}
+
+type SmallScenario = Scenario where it.zones.size <= 3
+
+test "any scenario that's accepted can be run and printed" (drawn: SmallScenario) {
+  plan = scenario_file.parse(json.encode(made_acceptable(drawn)))
+  snapshots = first_run(plan)
+  expect snapshots.all(snapshot => snapshot.zones.all(zone => zone.chlorine >= 0))
+  outcome = comparison.summarize(plan, plan.settings[0], snapshots)
+  figures = report.ranking(plan, [outcome]).lines()[4].trim_prefix(outcome.setting.name)
+  expect (figures.words().get(1) == "100.0%") == outcome.verdict.passes()
+  expect report.day(plan, outcome, snapshots).contains("\nOutside from") != outcome.verdict.passes()
+  expect spreadsheet.format(plan, snapshots).lines().size == snapshots.size + 1
 }
