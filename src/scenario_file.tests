@@ -12,6 +12,60 @@ test "the example is read, with its comments and defaults" {
   expect parsed.settings[2].priority == :alternate
 }
 
+test "a field that's left out has the value that the example gives for it" {
+  var bare = example.replace(`"response_minutes": 0`, "")
+  bare = bare.replace(`"chlorine_g_per_visitor_hour": 4.0,`, "")
+  bare = bare.replace(`"chlorine_decay_per_hour": 0.02,`, "")
+  bare = bare.replace(`"degassing_per_hour": 0.04`, "")
+  expect parse(bare) == parse(example)
+}
+
+test "a number on the edge of its range is accepted" {
+  (before, after) = each(
+    (`"min": 1.0`, `"min": 3.0`),
+    (`"max": 7.6`, `"max": 14`),
+    (`"ph": 7.5`, `"ph": 4.5`),
+    (`"volume_m3": 70`, `"volume_m3": 0.1`),
+    (`"litres_per_hour": 12`, `"litres_per_hour": 0`),
+  )
+
+  expect example.contains(before) and complaint(before, after) == "accepted"
+}
+
+test "a number just outside its range is refused" {
+  (field, before, after, place, reason) = each(
+    ("sun_exposure", "1.0", "1.01", "zones[0]", "must be 0 to 1"),
+    ("flow_m3_per_hour", "45", "-0.01", "zones[0]", "must be 0 to 1000000"),
+    ("ph", "7.5", "4.49", "zones[0].water_test", "must be 4.5 to 14"),
+    ("ph", "7.5", "14.01", "zones[0].water_test", "must be 4.5 to 14"),
+    ("litres_per_hour", "12", "-0.01", "chlorine_pump", "must be 0 to 10000"),
+    ("litres_per_hour", "12", "10001", "chlorine_pump", "must be 0 to 10000"),
+    ("strength_mol_per_litre", "2.9", "0", "acid_pump", "must be above 0, and at most 1000"),
+    ("band", "1.5", "-0.001", "settings[1].chlorine", "must be 0 to 1000000"),
+  )
+
+  expect complaint("\"{field}\": {before}", "\"{field}\": {after}") == "{place}.{field}: {reason}"
+}
+
+test "a pool needs some flow, and a setting" {
+  one_flowing = example.replace(`"flow_m3_per_hour": 40`, `"flow_m3_per_hour": 0`)
+  expect parse(one_flowing.replace(`_hour": 45`, `_hour": 0.001`)) succeeds
+  expect parse(one_flowing.replace(`_hour": 45`, `_hour": 0.0009`)) fails Invalid {
+    path: "",
+    reason: "needs a zone with some flow",
+  }
+
+  expect parse(example.cut_text(`"settings": [`).0 + `"settings": [] }`) fails Invalid {
+    path: "",
+    reason: "needs at least one setting",
+  }
+}
+
+test "a name can't be blank, or act on the terminal" {
+  expect complaint(`"eager"`, each(`""`, `"  "`, `"\u001b[2J"`, `"\u009b2J"`, `"a\u202eb"`))
+    == "settings[1].name: can't be blank, or contain control characters"
+}
+
 test "a mistake is refused, with its place" {
   (before, after, message) = each(
     (`"05:00",`, `"05:00"`, "must be JSON, but has a syntax error at line 8, column 3"),
@@ -46,6 +100,8 @@ test "a mistake is refused, with its place" {
     (`"name": "eager"`, `"name": "steady"`, `settings: two are named "steady"`),
     (`"name": "deep"`, `"name": "middle"`, `zones: two are named "middle"`),
     (`["middle", "deep"]`, `["deep", "deep"]`, "mixing[1]: must be between two different zones"),
+    (`"target": 7.5`, `"target": 14.001`, "settings[3].ph: can't have a target above pH 14"),
+    (`["middle", "deep"]`, `["spa", "deep"]`, `mixing[1]: no zone is named "spa"`),
     (`["middle", "deep"]`, `["middle", "spa"]`, `mixing[1]: no zone is named "spa"`),
     (`"zone": "shallow"`, `"zone": "spa"`, `visitors[1]: no zone is named "spa"`),
     (`"zone": "middle"`, `"zone": "spa"`, `sensor: no zone is named "spa"`),

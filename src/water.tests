@@ -16,6 +16,10 @@ test "water reads exactly as it was tested" {
 
 expect Water.from_test(20.0, 9.0, 5.0) is none
 
+// At pH 10, hydroxide alone is 0.1 meq/L, which is 5.004 mg/L of alkalinity.
+expect Water.from_test(0.0, 10.0, 5.0) is none
+expect Water.from_test(0.0, 10.0, 5.01) is not none
+
 test "pure water, dilute acid and baking soda have their textbook pH" {
   expect Water {}.reading().ph == 7.0
   expect strong_acid(0.001).reading().ph == 3.0
