@@ -12,6 +12,7 @@ fn after_bad_water(first: Int, last: Int) -> List<Recovery> {
   recoveries(still_pool(), run_with(sour, first, last))
 }
 
+expect after_bad_water(360, 360) == [:in_time(119), :not_needed]
 expect after_bad_water(360, 419) == [:in_time(60), :not_needed]
 expect after_bad_water(600, 1199) == [:not_needed, :not_needed]
 expect after_bad_water(600, 1200) == [:not_needed, :in_time(719)]

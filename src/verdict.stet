@@ -16,6 +16,15 @@ pub spec fn keeps_limits_while_open(plan: Scenario, snapshots: [Snapshot]) -> Bo
   }
 }
 
+spec fn keeps(reading: Reading, limits: Limits) -> Bool {
+  limits.chlorine.min <= reading.chlorine <= limits.chlorine.max
+    and limits.ph.min <= reading.ph <= limits.ph.max
+}
+
+spec fn fails_at(plan: Scenario, snapshot: Snapshot) -> Bool {
+  plan.is_open(snapshot.minute) and snapshot.zones.any(zone => not keeps(zone, plan.limits))
+}
+
 pub fn is_in_range(value: Level, range: Range) -> Bool { range.min <= value <= range.max }
 
 fn is_within(reading: Reading, limits: Limits) -> Bool {
@@ -37,6 +46,10 @@ pub fn Verdict.passes(self) -> Bool { @outside_minutes == 0 }
 
 pub fn judge(plan: Scenario, snapshots: [Snapshot]) -> Verdict {
   claim result.passes() == keeps_limits_while_open(plan, snapshots)
+  claim result.open_minutes == snapshots.count(snapshot => plan.is_open(snapshot.minute))
+  claim result.outside_minutes == snapshots.count(snapshot => fails_at(plan, snapshot))
+  claim result.unseen_minutes
+    == snapshots.count(snapshot => fails_at(plan, snapshot) and keeps(snapshot.shown, plan.limits))
   claim 0 <= result.unseen_minutes <= result.outside_minutes <= result.open_minutes
 
   open = snapshots.filter(snapshot => plan.is_open(snapshot.minute))

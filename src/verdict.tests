@@ -54,3 +54,24 @@ test "a breach ends at closing, and keeps its worst reading" {
   expect judge(still_pool(), snapshots)
     == Verdict { open_minutes: 722, outside_minutes: 62, unseen_minutes: 61 }
 }
+
+test "each zone's faults are listed by name, in the order that they began" {
+  var snapshots = run_with(Reading { chlorine: 3.5, ph: 7.1 }, 600, 602)
+  snapshots[601 - 360].zones[0] = Reading { chlorine: 0.5, ph: 7.7 }
+  listed = breaches(still_pool(), snapshots).map(breach => {
+    "{breach.first}-{breach.last} {breach.zone} {breach.fault.label} {breach.fault.level_in(breach.worst)}"
+  })
+
+  expect listed == [
+    "600-602 1 chlorine high 3.500",
+    "600-602 1 pH low 7.100",
+    "601-601 0 chlorine low 0.500",
+    "601-601 0 pH high 7.700",
+  ]
+}
+
+test "a breach gives the sensor's reading from when it first reached its worst" {
+  var snapshots = run_with(weak, 600, 601)
+  snapshots[601 - 360].shown = weak
+  expect breaches(still_pool(), snapshots).map(breach => breach.shown_at_worst) == [ideal]
+}
