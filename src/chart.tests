@@ -1,5 +1,7 @@
+import format { Flat }
 import ./dosing { Action }
 import ./fixtures { ideal, period, run_with, still_pool, time, visit }
+import ./scenario { Sunlight }
 
 test "a plot shows the zones, the sensor, the limits and the smallest breach" {
   columns = [
@@ -36,6 +38,24 @@ test "an event of one minute shows in the column for its time" {
     "         └{"┬───────────".repeat(5)}┬──",
     "          06:00       11:00       16:00       21:00       02:00       07:00",
   ]
+}
+
+test "a column spans every zone, and has the sensor's own reading" {
+  var snapshots = run_with(Reading { chlorine: 0.5, ph: 7.4 }, 361, 361)
+  for edit snapshot in snapshots { snapshot.shown.chlorine = 2.5 }
+  expect columns_of(snapshots, reading => reading.chlorine)[..2]
+    == [Column { low: 0.5, high: 2.0, shown: 2.5 }, Column { low: 2.0, high: 2.0, shown: 2.5 }]
+}
+
+test "each plot has its own limits, and bad water at night isn't marked as failing" {
+  sunlight = Sunlight { period: Flat(period("06:00", "06:25")), peak_loss_per_hour: 1.0 }
+  plan = Scenario { ..still_pool(), sunlight }
+  lines = draw(plan, run_with(Reading { ..ideal, ph: 7.65 }, 22 * 60, 23 * 60)).lines()
+  expect lines.filter(text => text.contains("│┄")).map(text => text.cut_text(" │").0.trim())
+    == ["3.00", "1.00", "7.60", "7.20"]
+
+  expect lines.has(" Failing │")
+  expect lines.any(text => text.starts_with("     Sun │▆ "))
 }
 
 test "the shortest and the longest run fit in 80 columns" {

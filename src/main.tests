@@ -20,7 +20,17 @@ test "compare recommends the one setting that passes, though another uses less" 
   with_tool(() => {
     compared = run_command("compare pool")
     expect compared.exit_code == 0
-    expect compared.stdout.lines()[4].starts_with("steady   PASS        100.0%")
+    expect compared.stdout.lines()[..8] == [
+      "From day 1 05:00 to day 2 07:00.",
+      "Limits: chlorine 1 to 3 mg/L, pH 7.2 to 7.6.",
+      "",
+      "Setting  Verdict  In limits  Outside  Unseen  Chlorine     Acid  Recovery",
+      "steady   PASS        100.0%       0m      0m   33.00 L  17.00 L  53m early",
+      "thrifty  FAIL         85.8%    1h59m   1h59m   27.00 L  11.00 L  1h53m early",
+      "eager    FAIL         73.3%    3h44m   2h54m   39.40 L  20.40 L  12m early",
+      "on-off   FAIL         59.9%    5h37m   2h18m   39.80 L  21.40 L  MISSED",
+    ]
+
     expect compared.stdout.count("FAIL") == 3
     expect compared.stdout.ends_with("Best setting that passes: steady\n")
   })
@@ -87,6 +97,43 @@ test "csv has a row for each minute" with scenarios {
     expect rows[0].ends_with(",chlorine in deep,pH in deep")
     expect rows[1] == "1,05:00,no,yes,chlorine,acid,0.900,7.500,0.800,7.500,0.900,7.500,1.100,7.500"
     expect rows[1 + 7 * 60].starts_with("1,12:00,yes,no,,,")
+  })
+}
+
+// Whether each pair of cells, a chlorine level and a pH, is within the example's limits.
+fn are_within_limits(cells: [Str]) -> Bool {
+  levels = cells.map(cell => cell.to_float() else panic("that's a number"))
+  levels.chunks(2).all(pair => 1.0 <= pair[0] <= 3.0 and 7.2 <= pair[1] <= 7.6)
+}
+
+fn hours(minutes: Int) -> Text {
+  if minutes < 60 { "{minutes}m" } else { "{minutes / 60}h{(minutes % 60).zero_pad(2)}m" }
+}
+
+// Both of the example's pumps deliver 0.2 L a minute.
+fn litres(minutes: Int) -> Text { "{(F64(minutes) * 0.2).to_fixed(2)} L" }
+
+test "the figures of compare and show can be worked out again from the csv" with scenarios {
+  name = each("on-off", "eager", "steady", "thrifty")
+  with_tool(() => {
+    sheet = run_command("csv pool {name}").stdout
+    rows = sheet.lines()[1..].map(line => line.split(',').list())
+    open = rows.filter(row => row[2] == "yes")
+    expect open.size == 14 * 60 + 2
+    outside = open.filter(row => not are_within_limits(row[8..]))
+    unseen = outside.count(row => are_within_limits(row[6..8]))
+    chlorine = litres(rows.count(row => row[4] == "chlorine"))
+    acid = litres(rows.count(row => row[4] == "acid"))
+
+    ranking = run_command("compare pool").stdout.words().list().join(" ")
+    expect ranking.contains("% {hours(outside.size)} {hours(unseen)} {chlorine} {acid} ")
+    day = run_command("show pool {name}")
+    expect day.exit_code == if outside.is_empty() { 0 } else { 1 }
+    expect outside.is_empty()
+      or day.stdout.ends_with(
+        "for {hours(outside.size)} of opening hours.\n"
+          + "For {hours(unseen)} of that, the sensor showed nothing wrong.\n"
+      )
   })
 }
 

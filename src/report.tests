@@ -46,3 +46,14 @@ test "a day's report names the breach, the pumps' work and the recoveries" {
 
 expect tuning_text(Tuning { target: 10, band: 1.5, reset_minutes: 90 })
   == "target 10, band 1.5, reset 1h30m"
+
+test "a day's report has the chart, and takes its extremes from opening hours alone" {
+  plan = still_pool()
+  snapshots = run_with(Reading { chlorine: 9.0, ph: 7.4 }, 21 * 60, 22 * 60)
+  text = day(plan, comparison.summarize(plan, plan.settings[0], snapshots), snapshots)
+  expect text.contains(chart.draw(plan, snapshots))
+  expect text.contains("\ndeep        2.000 to 2.000  7.400 to 7.400\n")
+}
+
+expect Priority.all.map(priority => "{priority_text(priority)}")
+  == ["chlorine goes first", "acid goes first", "they take turns"]
