@@ -101,6 +101,8 @@ fn main() -> u8 {
       or (result == if output.is_failing { 1 } else { 0 } and io.printed() == output.text.bytes)
   }
 
+  claim run never returned _ or result != 3 or io.with_stdout failed
+
   command = cli.read<Command>("pool-trainer") catch e { return cli.report(e) }
   output = run(command) catch e {
     return io.report(2, "pool-trainer: {system.unquoted_line(e.message)}")

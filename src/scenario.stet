@@ -97,6 +97,8 @@ pub fn Scenario.zone_index(self, name: Str) -> Int {
 
 // Whether water circulates in the step that begins at this minute.
 pub fn Scenario.is_circulating(self, minute: Int) -> Bool {
+  claim result == every stop in @circulation_stops { not stop.covers(minute) }
+
   not @circulation_stops.any(stop => stop.covers(minute))
 }
 
@@ -130,6 +132,10 @@ spec fn is_between(from: ClockTime, minute: Int, to: ClockTime) -> Bool {
 }
 
 pub fn Scenario.opens_at(self, minute: Minute) -> Bool {
+  // A period begins, and none was running up to then.
+  spec begins = any hours in @opening_hours { hours.from.minute == minute % 1440 }
+  claim result == (begins and every hours in @opening_hours { not hours.covers(minute - 1) })
+
   @admits(minute) and not @admits(minute - 1)
 }
 

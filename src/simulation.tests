@@ -43,6 +43,14 @@ test "a run ends at the first opening that's a day or more after the tests" {
   expect schedule.describe(last_minute(plan)) == expected
 }
 
+test "no pump runs in the last minute, which is after the run has ended" {
+  var plan = still_pool()
+  plan.settings[0].chlorine.target = 1000
+  plan.settings[0].priority = :chlorine
+  expect first_run(plan).last_items(2).map(snapshot => snapshot.action.running)
+    == [some(:chlorine), none]
+}
+
 test "an empty pool that's on target is left alone" {
   on_target = Reading { chlorine: 2.0, ph: 7.4 }
   for snapshot in first_run(still_pool()) {
