@@ -10,7 +10,7 @@ Steps chlorine and pH through a pool and its slow sampling line, a minute at a t
     tmp/pool-trainer show tmp/pool.jsonc on-off      # chart one setting's day, and list its breaches
     tmp/pool-trainer csv tmp/pool.jsonc on-off       # each minute of that day, for a spreadsheet
 
-A scenario is JSON with comments, like [the example](examples/school-day.jsonc), and `-` reads one from standard input. The exit code is 1 if `compare` finds no setting that passes or `show`'s setting fails, 2 for bad input, and 3 if output was lost.
+A scenario is JSON with comments, like [the example](examples/school-day.jsonc), and `-` reads one from standard input. The exit code is 1 if `compare` finds no setting that passes or `show`'s setting fails, 2 for bad input, and 3 if output was lost, or 141 if that was because its reader went away.
 
 In the example, the sample takes 25 minutes to reach the sensor:
 
@@ -50,16 +50,27 @@ It leaves out stabilizer (cyanuric acid), combined chlorine, temperature, fresh 
 
 ## What's proved, and what's tested
 
-Proved for every run that finishes:
-- No pump runs in a step when the circulation is stopped.
-- The two pumps never run in the same step, since a step's type has room for only one. Asked for both, the interlock runs one and holds the other.
-- A setting passes exactly when every zone's simulated reading is within the limits at every minute of opening hours, whatever the sensor shows. A run skips no minute and no zone, and lasts at least a day.
-- The ranking never puts a setting that fails above one that passes, and the one that it recommends passes.
+The proofs cover every command that finishes, starting from the scenario as it was read. They don't rule out a crash.
 
-Only tested:
-- The chemistry and the movement of water, against hand calculations and a separate model with finer steps. That includes that mixing makes and loses nothing, and that the reported use is what went in.
-- The sampling delay, that the controllers act on nothing else, and when each pump is due.
-- Recovery times, the list of breaches, and the rest of the ranking's order.
-- Reading the scenario, the exit codes, and all that's printed.
+**Dosing**
+- Proved: no pump runs while the circulation is stopped, and the two never run in the same step. The pool takes one step a minute, which draws one dose from the pump that's recorded for it, and none from the other.
+- Proved: a pump neither runs nor waits once the sensor has reached its target, or with a reset, is more than a band past it. While the water circulates, it does run or wait whenever the sensor is more than a band short, except in a run's last minute, which has no dose.
+- Only tested: how often a pump runs between those two, against a model in whole numbers, and whose turn it is.
 
-A scenario's ranges and names are checked as it's read.
+**The sampling line**
+- Proved: the controllers act only on their setting, the sensor's readings and whether the water circulates. The line draws once in each minute of circulation, and a sample reaches the probes after exactly the delay.
+- Only tested: which water the line draws, and how the probes' reading follows the sample that has reached them.
+
+**Passing**
+- Proved: a setting passes exactly when every zone's reading is within the limits at every minute of opening hours, whatever the sensor shows. Those readings are of the simulated pool's own water. A run skips no minute and no zone, and lasts a day and then until the next opening. The minutes *outside* and *unseen* are counted exactly.
+- Proved: `show` ends with the words for that verdict, and it and `compare` exit with 0 or 1 by it, unless output is lost.
+- Only tested: the chemistry and the movement of water, and so the value of a reading, against hand calculations and a separate model with finer steps. That includes that mixing makes and loses nothing.
+
+**Ranking**
+- Proved: `compare` ranks every setting by its own run: by time outside the limits, then the litres of both chemicals, then its tightest recovery. So one that fails is never above one that passes. The table gets its names and verdicts in that order. The top setting is recommended if it passes, and otherwise none is.
+- Proved: each pump is charged for just the minutes that it ran.
+- Only tested: turning those minutes into litres, and that the pool gained as much; measuring each recovery; and the order of ties.
+
+Also only tested: reading the command line and the scenario, the other exit codes, the list of breaches, the table's layout, and all else that's printed, including the charts and the CSV.
+
+Checked at run time: a scenario's ranges, names and water tests, as it's read.
