@@ -10,6 +10,7 @@ import ./water { Reading }
 
 // The tested water takes one step for each minute, with just the pump that ran.
 pub spec fn pool_after(plan: Scenario, snapshots: [Snapshot]) -> Pool? {
+  opaque
   last = snapshots.last() else return tested_pool(plan)
   before = try pool_after(plan, snapshots[..snapshots.size - 1])
   stepped(before, plan, last.minute, last.action.running)
@@ -17,6 +18,7 @@ pub spec fn pool_after(plan: Scenario, snapshots: [Snapshot]) -> Pool? {
 
 // The sampling line draws once from the pool in each minute of circulation.
 pub spec fn sensor_after(plan: Scenario, snapshots: [Snapshot]) -> Sensor? {
+  opaque
   last = snapshots.last() else return settled_sensor(plan)
   earlier = snapshots[..snapshots.size - 1]
   before = try sensor_after(plan, earlier)
@@ -31,6 +33,7 @@ pub spec fn controllers_after(
   setting: Setting,
   snapshots: [Snapshot],
 ) -> (Controllers, Action)? {
+  opaque
   last = snapshots.last() else return (Controllers(setting), Action {})
   (before, _) = try controllers_after(plan, setting, snapshots[..snapshots.size - 1])
   decided(before, last.shown, plan.is_circulating(last.minute))

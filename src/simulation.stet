@@ -33,6 +33,9 @@ pub fn run(plan: Scenario, setting: Setting) -> List<Snapshot> {
   claim every step in 0..result.size { result[step].minute == plan.tested_at.minute + step }
   claim every snapshot in result { snapshot.zones.size == plan.zones.size }
 
+  // The pool takes one step for each minute, so the two pumps can't share one.
+  claim before Pool.step(_, _, minute, _) { minute == plan.tested_at.minute + Pool.step.calls.size }
+
   // No pump runs during any stop in circulation.
   claim every snapshot in result {
     snapshot.action.running is none
