@@ -1,6 +1,7 @@
-import ./fixtures { period, still_pool, zone_of }
+import ./fixtures { period, still_pool, time, zone_of }
 import ./pool { Pool }
 import ./scenario { Mixing, Tuning }
+import ./scenario_file
 import ./schedule { Period }
 import ./water { Water }
 
@@ -107,4 +108,29 @@ test "a dead corner fails a setting whose sensor never leaves the limits" {
   plan.zones.push(zone_of("corner", 5.0, 0.0))
   expect compare(plan)[0].verdict
     == Verdict { open_minutes: 722, outside_minutes: 425, unseen_minutes: 425 }
+}
+
+// The pump adds 20 g a minute, and the 5 m³ a minute that carry it away take 4 mg/L each.
+test "a small zone at the inlet fails a setting whose doses take it over the limit" {
+  var plan = Scenario { ..still_pool(), tested_at: time("08:00") }
+  plan.zones = [zone_of("inlet", 1.0, 120.0), zone_of("main", 400.0, 0.0)]
+  plan.mixing = [Mixing { between: ("inlet", "main"), m3_per_hour: 300.0 }]
+  plan.limits.chlorine.max = 5.0
+  plan.limits.ph.max = 8.0
+  plan.sensor.zone = "main"
+  plan.sensor.delay_minutes = 0
+  plan.settings[0].chlorine.target = 2.01
+  plan.settings[0].ph.target = 8.0
+  expect not compare(plan)[0].verdict.passes()
+  expect simulation.run(plan, plan.settings[0])[1].zones[0].chlorine == 6.003
+}
+
+test "the example's verdicts are the same with its mixing listed the other way round" {
+  var plan = scenario_file.parse(scenario_file.example)
+  plan.limits.chlorine.min = 1.19
+  as_listed = compare(plan)
+  plan.mixing.reverse()
+  reversed = compare(plan)
+  expect reversed[0].verdict == as_listed[0].verdict
+  expect reversed == as_listed
 }
