@@ -1,11 +1,10 @@
 // A slow, plain model of the pool, which calls none of the program's code. It takes the rates of
-// change as a textbook gives them, in mol/L, and adds them all up at once, twelve times a minute.
+// change as a textbook gives them, in mol/L, and adds them all up at once, many times a minute.
 import math { pi }
 import ./pool { Pump }
 import ./scenario { Scenario }
 import ./schedule { Period }
 
-const substeps = 12
 const chlorine_mg_per_mol = 70_906.0
 
 pub data Tank { chlorine: F64 = 0.0, dirt: F64 = 0.0, alkalinity: F64 = 0.0, carbon: F64 = 0.0 }
@@ -115,7 +114,8 @@ fn change_per_hour(plan: Scenario, tanks: [Tank], index: Int, minute: Int, pump:
   change
 }
 
-pub fn advance(plan: Scenario, edit tanks: List<Tank>, minute: Int, pump: Pump?) {
+// The quicker a zone's water is replaced, the more substeps it takes to be accurate.
+pub fn advance(plan: Scenario, edit tanks: List<Tank>, minute: Int, pump: Pump?, substeps: Int = 12) {
   for _ in 0..substeps {
     changes = List.filled_by(tanks.size, index => change_per_hour(plan, tanks, index, minute, pump))
     for index, change in changes { tanks[index].add(change, 1.0 / F64(60 * substeps)) }

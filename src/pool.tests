@@ -1,5 +1,7 @@
 import format { Flat }
+import random
 import ./fixtures { period, still_pool, visit, zone_of }
+import ./plain_model
 import ./scenario { Mixing, Sunlight }
 import ./water { level }
 
@@ -36,6 +38,75 @@ test "moving water makes and loses nothing, and never overshoots" (
   expect (end.alkalinity - start.alkalinity).abs() < 1.0e-9
   expect (end.carbon - start.carbon).abs() < 1.0e-9
   expect pool.chlorine().all(chlorine => 1.0 <= chlorine <= 3.0)
+}
+
+table ZoneSize | m3: F64 {
+  inlet        | 1.0
+  spa          | 4.0
+  paddling     | 30.0
+  main         | 300.0
+}
+
+table Current | m3_per_hour: F64 {
+  strong      | 400.0
+  brisk       | 100.0
+  gentle      | 10.0
+  still       | 0.0
+}
+
+data DrawnZone { size: ZoneSize, flow: Current, chlorine: u8, swap_with_next: Current }
+
+// Each zone mixes with the next, and the last with the first. The plant stops in the second minute.
+fn ring_of(zones: [DrawnZone]) -> Scenario {
+  Scenario {
+    ..still_pool(),
+    zones: List.filled_by(zones.size, index => {
+      drawn = zones[index]
+      zone_of("{index}", drawn.size.m3, drawn.flow.m3_per_hour + 0.01, F64(drawn.chlorine % 5))
+    }),
+    mixing: List.filled_by(zones.size, index => {
+      between = ("{index}", "{(index + 1) % zones.size}")
+      Mixing { between, m3_per_hour: zones[index].swap_with_next.m3_per_hour }
+    }),
+    circulation_stops: [period("00:01", "00:02")],
+  }
+}
+
+// The tolerances are about what a poolside photometer can tell apart.
+test "in zones of any size, water and doses spread as in a plain model with finer steps" (
+  zones: [DrawnZone; 3],
+  pumps: [Pump?; 3],
+) {
+  plan = ring_of(zones)
+  var pool = Pool(plan), tanks = plain_model.fill(plan)
+  for minute in 0..3 {
+    pump = if plan.is_circulating(minute) { pumps[minute] } else { none }
+    pool.step(plan, minute, pump)
+    plain_model.advance(plan, edit tanks, minute, pump, substeps: 600)
+    for index, zone in pool.waters {
+      expect (zone.chlorine - tanks[index].chlorine_mg_per_litre()).abs() < 0.05
+      expect (zone.ph() - tanks[index].ph()).abs() < 0.01
+    }
+  }
+}
+
+test "the order in which zones and their mixing are listed makes no difference" (
+  zones: [DrawnZone; 4],
+  pump: Pump?,
+  seed: u64,
+) {
+  plan = ring_of(zones)
+  var shuffled = copy plan, rng = random.new(seed)
+  rng.shuffle(edit shuffled.zones)
+  rng.shuffle(edit shuffled.mixing)
+  var one = after(plan, 1, pump), other = after(shuffled, 1, pump)
+  one.step(plan, 1, none)
+  other.step(shuffled, 1, none)
+  for index, zone in shuffled.zones {
+    expected = one.waters[plan.zone_index(zone.name)]
+    expect (other.waters[index].chlorine - expected.chlorine).abs() < 1.0e-9
+    expect (other.waters[index].alkalinity - expected.alkalinity).abs() < 1.0e-9
+  }
 }
 
 test "an hour of one pump adds its own chemical and no other" {
