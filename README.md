@@ -16,24 +16,24 @@ In the example, the sample takes 25 minutes to reach the sensor:
 
     Setting  Verdict  In limits  Outside  Unseen  Chlorine     Acid  Recovery
     steady   PASS        100.0%       0m      0m   33.00 L  17.00 L  53m early
-    thrifty  FAIL         85.8%    1h59m   1h59m   27.00 L  11.00 L  1h53m early
-    eager    FAIL         73.3%    3h44m   2h54m   39.40 L  20.40 L  12m early
-    on-off   FAIL         59.9%    5h37m   2h18m   39.80 L  21.40 L  MISSED
+    thrifty  FAIL         85.7%    2h00m   2h00m   27.00 L  11.00 L  1h53m early
+    eager    FAIL         75.6%    3h25m   2h28m   38.80 L  20.20 L  7m early
+    on-off   FAIL         59.9%    5h37m   2h20m   39.80 L  21.40 L  MISSED
 
 *Outside* is the part of opening hours with some zone outside the limits, and *unseen* is the part of that when the sensor showed nothing wrong. `show` makes plain why on-off fails. Its pump keeps running until the news arrives:
 
     Free chlorine, mg/L      ░ zones   █ zones past a limit   • sensor   ┄ limit
         5.50 │ █
         5.00 │ ██                                █
-        4.50 │ ██•                        █      █
-        4.00 │██•█••            █        ███    ███
-        3.50 │███  █••     █•   █•   █   ██••   ██•••
-        3.00 │██┄┄┄┄┄█••┄┄░█░┄┄███•┄┄█•┄┄████•┄┄█████•••••••••••••••┄┄┄┄┄┄┄┄┄
-        2.50 │░░      ░░• ░░░•░░░░░•░░░• ░•  ░• ░•                 ░•••••••••
+        4.50 │ ██•                       ██     ██
+        4.00 │██•█••            █        ██     ███
+        3.50 │███  █••     █•   █•   █•  ██••   ██••█
+        3.00 │██┄┄┄┄┄█••┄┄░█░┄┄███•┄░█░┄┄████•┄┄████•••••••••••••••┄┄┄┄┄┄┄┄┄┄
+        2.50 │░░      ░░• ░░░•░░░░░•░░░• ░• ░░• ░•                ░••••••••••
         2.00 │░•        ░•••░░••• ░░••░░••    ░••
-        1.50 │░          ░░  ░░    ░░   ░░     ░░
+        1.50 │░          ░░  ░░    ░░   ░░     ░
         1.00 │•┄┄┄┄┄┄┄┄┄┄░░┄┄┄┄┄┄┄┄░█┄┄┄┄┄┄┄┄┄┄┄┄┄┄┄┄┄┄┄┄┄┄┄┄┄┄┄┄┄┄┄┄┄┄┄┄┄┄┄┄
-    Chlorine │█▅          █▄  ▃▄▅   ▇▅   █▂    ▁█▂
+    Chlorine │█▅          █▃  ▄▄▄   █▅  ▁█▂    ▁█▁
     Visitors │    ▁▂▂▂▂▂▃███▄▂▂▂▂▂▆███▂▂▂▂▂▂▂▆▇▇▇▇▂▂▁                       ▁
              └┬───────────┬───────────┬───────────┬───────────┬───────────┬──
               05:00       10:00       15:00       20:00       01:00       06:00
@@ -41,7 +41,7 @@ In the example, the sample takes 25 minutes to reach the sensor:
 ## The model
 
 - **A run** goes from the water tests to the first opening that's at least 24 hours later.
-- **Zones** are well mixed. They swap water with their neighbours, and with the plant, where the chemicals go in.
+- **Zones** are well mixed. They swap water with their neighbours, and with the plant, where the chemicals go in. All of those currents run at once.
 - **Chlorine** is used up by swimmers' dirt, more slowly at a high pH, and is lost to sunlight and decay.
 - **pH** follows from the carbonate balance, so alkalinity resists the acid and is worn down by it. Escaping carbon dioxide raises the pH, and so does each dose of hypochlorite.
 - **The controllers** are on/off, proportional, or proportional with reset, and act on the delayed sample. When both pumps are due, one waits.
@@ -64,7 +64,7 @@ The proofs cover every command that finishes, starting from the scenario as it w
 **Passing**
 - Proved: a setting passes exactly when every zone's reading is within the limits at every minute of opening hours, whatever the sensor shows. Those readings are of the simulated pool's own water. A run skips no minute and no zone, and lasts a day and then until the next opening. The minutes *outside* and *unseen* are counted exactly.
 - Proved: `show` ends with the words for that verdict, and it and `compare` exit with 0 or 1 by it, unless output is lost.
-- Only tested: the chemistry and the movement of water, and so the value of a reading, against hand calculations and a separate model with finer steps. That includes that mixing makes and loses nothing.
+- Only tested: the chemistry and the movement of water, and so the value of a reading, against hand calculations and a separate model with finer steps. That includes that mixing makes and loses nothing, and that the order in which zones and their mixing are listed makes no difference.
 
 **Ranking**
 - Proved: `compare` ranks every setting by its own run: by time outside the limits, then the litres of both chemicals, then its tightest recovery. So one that fails is never above one that passes. The table gets its names and verdicts in that order. The top setting is recommended if it passes, and otherwise none is.

@@ -26,9 +26,9 @@ test "compare recommends the one setting that passes, though another uses less" 
       "",
       "Setting  Verdict  In limits  Outside  Unseen  Chlorine     Acid  Recovery",
       "steady   PASS        100.0%       0m      0m   33.00 L  17.00 L  53m early",
-      "thrifty  FAIL         85.8%    1h59m   1h59m   27.00 L  11.00 L  1h53m early",
-      "eager    FAIL         73.3%    3h44m   2h54m   39.40 L  20.40 L  12m early",
-      "on-off   FAIL         59.9%    5h37m   2h18m   39.80 L  21.40 L  MISSED",
+      "thrifty  FAIL         85.7%    2h00m   2h00m   27.00 L  11.00 L  1h53m early",
+      "eager    FAIL         75.6%    3h25m   2h28m   38.80 L  20.20 L  7m early",
+      "on-off   FAIL         59.9%    5h37m   2h20m   39.80 L  21.40 L  MISSED",
     ]
 
     expect compared.stdout.count("FAIL") == 3

@@ -115,7 +115,13 @@ fn change_per_hour(plan: Scenario, tanks: [Tank], index: Int, minute: Int, pump:
 }
 
 // The quicker a zone's water is replaced, the more substeps it takes to be accurate.
-pub fn advance(plan: Scenario, edit tanks: List<Tank>, minute: Int, pump: Pump?, substeps: Int = 12) {
+pub fn advance(
+  plan: Scenario,
+  edit tanks: List<Tank>,
+  minute: Int,
+  pump: Pump?,
+  substeps: Int = 12,
+) {
   for _ in 0..substeps {
     changes = List.filled_by(tanks.size, index => change_per_hour(plan, tanks, index, minute, pump))
     for index, change in changes { tanks[index].add(change, 1.0 / F64(60 * substeps)) }

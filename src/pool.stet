@@ -1,7 +1,8 @@
 // The water in each zone, and what a minute of the day does to it.
-import ./scenario { Scenario, Zone }
+import ./scenario { Scenario }
 import ./schedule { Minute }
-import ./water { Exposure, Reading, Water, share_per_minute }
+import ./transport { Transport }
+import ./water { Exposure, Reading, Water }
 
 // A step takes a `Pump?`, so there's no way to ask for both.
 pub type Pump = chlorine | acid
@@ -28,13 +29,15 @@ fn chemical(plan: Scenario, pump: Pump) -> Water {
 }
 
 // The waters are in the order of the scenario's zones.
-pub type Pool { pub readonly waters: List<Water> }
+pub type Pool { pub readonly waters: List<Water>, circulating: Transport, stopped: Transport }
 
 pub fn Pool.new(plan: Scenario) -> Pool {
   Pool {
     waters: plan.zones.map(zone => {
       zone.water_test.water() else panic("water tests are checked as a scenario is read")
     }),
+    circulating: Transport(plan, is_circulating: true),
+    stopped: Transport(plan, is_circulating: false),
   }
 }
 
@@ -62,12 +65,21 @@ pub fn Pool.step(edit self, plan: Scenario, minute: Minute, pump: Pump?) {
   claim never uses water.hypochlorite except [chemical]
   claim never uses water.strong_acid except [chemical]
 
-  // Half of the mixing comes on each side. If a dose came last, it would be read before any of it
-  // had spread, which overstates the gaps between zones.
-  @mix(plan, minutes: 0.5)
+  (dosed, dose_m3) = match pump {
+    some(running) => (chemical(plan, running), dose_litres(plan, running) / litres_per_m3)
+    none => (Water {}, 0.0)
+  }
+
+  // The water moves, and the pump runs, for half a minute on each side of the reactions.
+  is_circulating = plan.is_circulating(minute)
+  @move(is_circulating, dosed, dose_m3 / 2.0)
   @react(plan, minute)
-  if plan.is_circulating(minute) { @circulate(plan, pump) }
-  @mix(plan, minutes: 0.5)
+  @move(is_circulating, dosed, dose_m3 / 2.0)
+}
+
+fn Pool.move(edit self, is_circulating: Bool, dosed: Water, dose_m3: F64) {
+  transport = if is_circulating { @circulating } else { @stopped }
+  @waters = transport.moved(@waters, dosed, dose_m3)
 }
 
 fn Pool.react(edit self, plan: Scenario, minute: Minute) {
@@ -98,45 +110,9 @@ fn visitors_per_m3(plan: Scenario, minute: Minute) -> List<F64> {
   crowding.map(own => own + roaming / pool_volume)
 }
 
-// The difference between two zones decays exponentially, so fast mixing can't overshoot.
-fn Pool.mix(edit self, plan: Scenario, minutes: F64) {
-  for link in plan.mixing {
-    (a, b) = (plan.zone_index(link.between.0), plan.zone_index(link.between.1))
-    (volume_a, volume_b) = (plan.zones[a].volume_m3, plan.zones[b].volume_m3)
-    equalizing_m3 = volume_a * volume_b / (volume_a + volume_b)
-    swapped_m3 = equalizing_m3 * share_per_minute(minutes * link.m3_per_hour / equalizing_m3)
-    (water_a, water_b) = (@waters[a], @waters[b])
-    @waters[a] = water_a.blend(water_b, swapped_m3 / volume_a)
-    @waters[b] = water_b.blend(water_a, swapped_m3 / volume_b)
-  }
-}
-
-// The plant mixes what it draws from the zones, doses it, and gives each as much as it took.
-fn Pool.circulate(edit self, plan: Scenario, pump: Pump?) {
-  var treated = @outflow(plan)
-  if pump is some(running) {
-    treated_litres = plan.zones.sum(drawn_m3) * litres_per_m3
-    treated = treated.plus(chemical(plan, running), dose_litres(plan, running) / treated_litres)
-  }
-
-  for index, zone in plan.zones {
-    @waters[index] = @waters[index].blend(treated, drawn_m3(zone) / zone.volume_m3)
-  }
-}
-
 // The mixture that reaches the plant.
 fn Pool.outflow(self, plan: Scenario) -> Water {
-  total_m3 = plan.zones.sum(drawn_m3)
   var mixture = Water {}
-  for index, zone in plan.zones {
-    mixture = mixture.plus(@waters[index], drawn_m3(zone) / total_m3)
-  }
-
+  for index, share in plan.flow_shares() { mixture = mixture.plus(@waters[index], share) }
   mixture
-}
-
-// How much of the water that a zone begins a step with goes to the plant. It's never more than the
-// zone holds, however small the zone is.
-fn drawn_m3(zone: Zone) -> F64 {
-  zone.volume_m3 * share_per_minute(zone.flow_m3_per_hour / zone.volume_m3)
 }

@@ -95,6 +95,12 @@ pub fn Scenario.zone_index(self, name: Str) -> Int {
   @find_zone(name) else panic("zone names are checked as a scenario is read")
 }
 
+// Each zone's share of the water that goes through the plant.
+pub fn Scenario.flow_shares(self) -> List<F64> {
+  total = @zones.sum(zone => zone.flow_m3_per_hour)
+  @zones.map(zone => zone.flow_m3_per_hour / total)
+}
+
 // Whether water circulates in the step that begins at this minute.
 pub fn Scenario.is_circulating(self, minute: Int) -> Bool {
   claim result == every stop in @circulation_stops { not stop.covers(minute) }

@@ -74,11 +74,6 @@ pub fn Water.plus(self, other: Water, share: F64) -> Water {
   }
 }
 
-// Replaces a share of this water with `other`.
-pub fn Water.blend(self, other: Water, share: F64) -> Water {
-  @plus(self, -share).plus(other, share)
-}
-
 pub fn Water.ph(self) -> F64 { 3.0 - @hydrogen().log10() }
 
 pub fn Water.reading(self) -> Reading { Reading { chlorine: level(@chlorine), ph: level(@ph()) } }
