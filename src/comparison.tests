@@ -1,9 +1,10 @@
-import ./fixtures { period, still_pool, time, zone_of }
+import ./dosing { Action }
+import ./fixtures { period, run_with, still_pool, time, zone_of }
 import ./pool { Pool }
 import ./scenario { Mixing, Tuning }
 import ./scenario_file
 import ./schedule { Period }
-import ./water { Water }
+import ./water { Reading, Water }
 
 fn outcome_of(name: Str, outside_minutes: Size, acid: Litres, overnight: Recovery) -> Outcome {
   Outcome {
@@ -42,6 +43,27 @@ test "chemical use is the litres of both chemicals together" {
   })
 
   expect ranked(best_first.reversed()) == best_first
+}
+
+// A made-up run that passes, with this many minutes of each pump, and bad water until that minute.
+fn dosed_day(plan: Scenario, chlorine: Int, acid: Int, bad_until: Int) -> Outcome {
+  var snapshots = run_with(Reading { chlorine: 0.5, ph: 7.4 }, 360, bad_until)
+  for step in 0..chlorine + acid {
+    snapshots[step].action = Action { running: if step < chlorine { :chlorine } else { :acid } }
+  }
+
+  summarize(plan, plan.settings[0], snapshots)
+}
+
+// A minute of either pump is a sixth of a litre, which isn't a whole number of millilitres.
+test "recovery decides between two settings that use the same litres, however they're split" {
+  var plan = still_pool()
+  plan.chlorine_pump.litres_per_hour = 10.0
+  plan.acid_pump.litres_per_hour = 10.0
+  quick = dosed_day(plan, chlorine: 193, acid: 118, bad_until: 365)
+  slow = dosed_day(plan, chlorine: 209, acid: 102, bad_until: 460)
+  expect ranked([slow, quick]).map(outcome => outcome.tightest_recovery())
+    == [some(:in_time(114)), some(:in_time(19))]
 }
 
 test "the tightest recovery may be the first one" {
