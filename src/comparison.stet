@@ -7,6 +7,14 @@ import ./verdict { Verdict, keeps_limits_while_open }
 
 pub type Litres = Decimal(3)
 
+// A pump's rate as the operator wrote it, to nine places, so that equal amounts compare as equal.
+pub type HourlyLitres = Decimal(9)
+
+fn hourly_litres(plan: Scenario, pump: Pump) -> HourlyLitres {
+  HourlyLitres.from_float(pool.litres_per_hour(plan, pump), :half_even)
+    else panic("a pump's rate has a limit")
+}
+
 pub data Usage { run_minutes: Int, held_minutes: Int, litres: Litres }
 
 fn usage_of(plan: Scenario, snapshots: [Snapshot], pump: Pump) -> Usage {
@@ -52,10 +60,15 @@ pub fn Outcome.tightest_recovery(self) -> Recovery? {
   @openings.max_by(opening => opening.recovery.rank())?.recovery
 }
 
+// What both pumps delivered, as each one's rate times its minutes, with nothing rounded.
+spec fn delivered(plan: Scenario, outcome: Outcome) -> Int {
+  hourly_litres(plan, :chlorine).units * outcome.chlorine.run_minutes
+    + hourly_litres(plan, :acid).units * outcome.acid.run_minutes
+}
+
 // Time outside the limits counts first, then the litres of both chemicals, and then recovery.
-spec fn is_no_worse(a: Outcome, b: Outcome) -> Bool {
-  a_litres = a.chlorine.litres.units + a.acid.litres.units
-  b_litres = b.chlorine.litres.units + b.acid.litres.units
+spec fn is_no_worse(plan: Scenario, a: Outcome, b: Outcome) -> Bool {
+  (a_litres, b_litres) = (delivered(plan, a), delivered(plan, b))
   if a.verdict.outside_minutes != b.verdict.outside_minutes {
     a.verdict.outside_minutes < b.verdict.outside_minutes
   } else if a_litres != b_litres {
@@ -79,7 +92,7 @@ pub fn compare(plan: Scenario) -> List<Outcome> {
   claim every outcome in result { plan.settings.has(outcome.setting) }
 
   claim every later in 0..result.size {
-    every earlier in 0..later { is_no_worse(result[earlier], result[later]) }
+    every earlier in 0..later { is_no_worse(plan, result[earlier], result[later]) }
   }
 
   // A setting that fails is never above one that passes.

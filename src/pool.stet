@@ -9,13 +9,15 @@ pub type Pump = chlorine | acid
 
 const litres_per_m3 = 1000.0
 
-// What a pump delivers in one step.
-pub fn dose_litres(plan: Scenario, pump: Pump) -> F64 {
+pub fn litres_per_hour(plan: Scenario, pump: Pump) -> F64 {
   match pump {
-    :chlorine => plan.chlorine_pump.litres_per_hour / 60.0
-    :acid => plan.acid_pump.litres_per_hour / 60.0
+    :chlorine => plan.chlorine_pump.litres_per_hour
+    :acid => plan.acid_pump.litres_per_hour
   }
 }
+
+// What a pump delivers in one step.
+pub fn dose_litres(plan: Scenario, pump: Pump) -> F64 { litres_per_hour(plan, pump) / 60.0 }
 
 fn chemical(plan: Scenario, pump: Pump) -> Water {
   // Each pump delivers its own chemical, and none of the other's.
