@@ -19,7 +19,7 @@
 - The moments of opening and of closing are both checked, and each check counts as one minute. The share of time in limits is rounded down, so only a pass shows 100%.
 - A period whose two times are the same lasts all day. Opening periods that touch or overlap count as one. A pool that never closes runs for 24 hours, and has no recovery.
 - A recovery is measured from when every zone is back within the limits and stays there until the opening.
-- Chemical use covers the whole run, including the night. Settings that tie stay in the scenario's order.
+- Chemical use covers the whole run, including the night, and is compared before it's rounded for printing. Settings that tie stay in the scenario's order.
 - The sampling line starts full of the tested water. While the circulation is stopped, the line, the sensor's reading and the controllers all freeze, and they carry on from there afterwards.
 - A pump runs at its full rate for a whole minute, or not at all. One that has to wait keeps that turn for as long as its controller wants any chemical, but builds up no backlog. A controller that wants none forgets all that its pump was owed.
 - When the pumps alternate, chlorine has the first turn. After that, the pump that ran most recently is the one that waits.

@@ -68,8 +68,8 @@ The proofs cover every command that finishes, starting from the scenario as it w
 
 **Ranking**
 - Proved: `compare` ranks every setting by its own run: by time outside the limits, then the litres of both chemicals, then its tightest recovery. So one that fails is never above one that passes. The table gets its names and verdicts in that order. The top setting is recommended if it passes, and otherwise none is.
-- Proved: each pump is charged for just the minutes that it ran.
-- Only tested: turning those minutes into litres, and that the pool gained as much; measuring each recovery; and the order of ties.
+- Proved: each pump is charged for just the minutes that it ran, and the litres that are compared are each pump's rate times its minutes, unrounded.
+- Only tested: looking up that rate, the litres that are printed, and that the pool gained as much; measuring each recovery; and the order of ties.
 
 Also only tested: reading the command line and the scenario, the other exit codes, the list of breaches, the table's layout, and all else that's printed, including the charts and the CSV.
 

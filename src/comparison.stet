@@ -7,23 +7,28 @@ import ./verdict { Verdict, keeps_limits_while_open }
 
 pub type Litres = Decimal(3)
 
-// A pump's rate as the operator wrote it, to nine places, so that equal amounts compare as equal.
-pub type HourlyLitres = Decimal(9)
+// Nine places hold a pump's rate as the operator wrote it, so equal amounts compare as equal.
+pub type Exact = Decimal(9)
 
-fn hourly_litres(plan: Scenario, pump: Pump) -> HourlyLitres {
-  HourlyLitres.from_float(pool.litres_per_hour(plan, pump), :half_even)
+fn hourly_litres(plan: Scenario, pump: Pump) -> Exact {
+  Exact.from_float(pool.litres_per_hour(plan, pump), :half_even)
     else panic("a pump's rate has a limit")
 }
 
-pub data Usage { run_minutes: Int, held_minutes: Int, litres: Litres }
+// The volume is in sixtieths of a litre, since a minute's dose may not be a round number of litres.
+pub data Usage { run_minutes: Int, held_minutes: Int, sixtieths: Exact }
+
+// To the nearest millilitre, so this is for printing and not for comparing.
+pub fn Usage.litres(self) -> Litres {
+  Litres.from_ratio(@sixtieths.units, Exact(60).units, :half_even) else panic("it's no larger")
+}
 
 fn usage_of(plan: Scenario, snapshots: [Snapshot], pump: Pump) -> Usage {
   run_minutes = snapshots.count(snapshot => snapshot.action.running == pump)
   Usage {
     run_minutes,
     held_minutes: snapshots.count(snapshot => snapshot.action.held == pump),
-    litres: Litres.from_float(F64(run_minutes) * pool.dose_litres(plan, pump), :half_even)
-      else panic("a pump's rate has a limit"),
+    sixtieths: hourly_litres(plan, pump) * run_minutes,
   }
 }
 
@@ -39,6 +44,7 @@ pub fn summarize(plan: Scenario, setting: Setting, snapshots: [Snapshot]) -> Out
   // Each pump is charged for just the steps in which it ran.
   claim result.chlorine.run_minutes == snapshots.count(step => step.action.running == :chlorine)
   claim result.acid.run_minutes == snapshots.count(step => step.action.running == :acid)
+  claim result.chlorine.sixtieths.units + result.acid.sixtieths.units == delivered(plan, result)
 
   Outcome {
     setting,
@@ -128,7 +134,7 @@ fn ranked(outcomes: [Outcome]) -> List<Outcome> {
   outcomes.sorted_by(
     outcome => (
       outcome.verdict.outside_minutes,
-      outcome.chlorine.litres + outcome.acid.litres,
+      outcome.chlorine.sixtieths + outcome.acid.sixtieths,
       (outcome.tightest_recovery() else :not_needed).rank(),
     )
   )

@@ -6,12 +6,12 @@ import ./scenario_file
 import ./schedule { Period }
 import ./water { Reading, Water }
 
-fn outcome_of(name: Str, outside_minutes: Size, acid: Litres, overnight: Recovery) -> Outcome {
+fn outcome_of(name: Str, outside_minutes: Size, acid: Exact, overnight: Recovery) -> Outcome {
   Outcome {
     setting: Setting { ..still_pool().settings[0], name },
     verdict: Verdict { open_minutes: 722, outside_minutes, unseen_minutes: 0 },
-    chlorine: Usage { run_minutes: 1, held_minutes: 0, litres: 1.0 },
-    acid: Usage { run_minutes: 1, held_minutes: 0, litres: acid },
+    chlorine: Usage { run_minutes: 1, held_minutes: 0, sixtieths: 60 },
+    acid: Usage { run_minutes: 1, held_minutes: 0, sixtieths: acid * 60 },
     openings: [
       Opening { minute: 480, recovery: :not_needed },
       Opening { minute: 1920, recovery: overnight },
@@ -37,8 +37,8 @@ test "settings rank by time within limits, then chemical use, then recovery" {
 
 test "chemical use is the litres of both chemicals together" {
   best_first = [(2, 2), (4, 1), (1, 5)].map(((chlorine, acid)) => {
-    var outcome = outcome_of("{chlorine} and {acid}", 0, Litres(acid), :not_needed)
-    outcome.chlorine.litres = Litres(chlorine)
+    var outcome = outcome_of("{chlorine} and {acid}", 0, Exact(acid), :not_needed)
+    outcome.chlorine.sixtieths = Exact(chlorine) * 60
     outcome
   })
 
@@ -82,11 +82,11 @@ test "the chlorine that's reported is what the pool gained" {
   setting = Setting { ..plan.settings[0], chlorine: Tuning { target: 2.5 } }
   snapshots = simulation.run(plan, setting)
   usage = summarize(plan, setting, snapshots).chlorine
-  expect usage.litres > 0
+  expect usage.litres() > 0
 
   // A litre holds 100 g, and the pool 400 m³.
   for zone in snapshots[snapshots.size - 1].zones {
-    expect (zone.chlorine - 2.0).units * 4 == usage.litres.units
+    expect (zone.chlorine - 2.0).units * 4 == usage.litres().units
   }
 }
 
@@ -117,8 +117,8 @@ test "on any day, the litres that are reported of each chemical are what the poo
   // The report is to the nearest millilitre.
   outcome = summarize(plan, setting, snapshots)
   acid_mol = gained.chlorine / 70.906 * 1.05 - gained.alkalinity
-  expect (gained.chlorine / 100.0 * 1000.0 - F64(outcome.chlorine.litres.units)).abs() < 0.501
-  expect (acid_mol / 3.0 * 1000.0 - F64(outcome.acid.litres.units)).abs() < 0.501
+  expect (gained.chlorine / 100.0 * 1000.0 - F64(outcome.chlorine.litres().units)).abs() < 0.501
+  expect (acid_mol / 3.0 * 1000.0 - F64(outcome.acid.litres().units)).abs() < 0.501
 }
 
 test "a dead corner fails a setting whose sensor never leaves the limits" {

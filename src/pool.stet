@@ -17,7 +17,7 @@ pub fn litres_per_hour(plan: Scenario, pump: Pump) -> F64 {
 }
 
 // What a pump delivers in one step.
-pub fn dose_litres(plan: Scenario, pump: Pump) -> F64 { litres_per_hour(plan, pump) / 60.0 }
+fn dose_litres(plan: Scenario, pump: Pump) -> F64 { litres_per_hour(plan, pump) / 60.0 }
 
 fn chemical(plan: Scenario, pump: Pump) -> Water {
   // Each pump delivers its own chemical, and none of the other's.

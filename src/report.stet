@@ -55,8 +55,8 @@ fn ranking_row(outcome: Outcome) -> List<Text> {
     share_in_limits(outcome.verdict),
     duration(outcome.verdict.outside_minutes),
     duration(outcome.verdict.unseen_minutes),
-    volume(outcome.chlorine.litres),
-    volume(outcome.acid.litres),
+    volume(outcome.chlorine.litres()),
+    volume(outcome.acid.litres()),
     outcome.tightest_recovery().map(recovery_text) else "never closes",
   ]
 }
@@ -161,7 +161,7 @@ fn pumps_section(outcome: Outcome) -> Text {
 }
 
 fn pump_row(name: Str, usage: Usage) -> List<Text> {
-  [name, volume(usage.litres), duration(usage.run_minutes), duration(usage.held_minutes)]
+  [name, volume(usage.litres()), duration(usage.run_minutes), duration(usage.held_minutes)]
 }
 
 fn recovery_section(outcome: Outcome) -> Text {
