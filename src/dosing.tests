@@ -45,6 +45,11 @@ test "a quarter of the band runs the pump one step in four" {
   expect controllers.pumping(needs_chlorine, 8) == "...C...C"
 }
 
+test "a tenth of the band runs the pump one step in ten" {
+  var controllers = with_chlorine(Tuning { target: 2.0, band: 5.0 })
+  expect controllers.pumping(needs_chlorine, 20) == ".........C.........C"
+}
+
 test "a held pump keeps its turn, and builds up no backlog" {
   ph = Tuning { target: 7.4, band: 0.8 }
   var controllers = Controllers(Setting { ..on_off, ph, priority: :chlorine })
