@@ -84,17 +84,19 @@ test "a stop in circulation neither doses nor winds the reset up" {
   expect controllers.pumping(on_target, 3) == "..."
 }
 
-// A model of one controller in whole numbers, where 64 is a full step of pumping. Bands and errors
-// are in quarters, and the test's divide evenly, so the real floats have nothing to round.
+// A full step of pumping, in the model. Every band times every reset of a Mode divides it.
+const full = 720_720 * 60
+
+// A model of one controller in whole numbers. Bands and errors are in quarters.
 data Model { band: Int, reset_minutes: Int, reset: Int = 0, owed: Int = 0 }
 
 fn Model.is_due_after(edit self, error: Int) -> Bool {
-  var wanted = error.sign() * 64
-  if @band > 0 { wanted = error * 64 / @band }
-  if @reset_minutes > 0 { @reset = (@reset + wanted / @reset_minutes).clamp(0, 64) }
-  wanted = min(wanted + @reset, 64)
-  if wanted <= 0 { @owed = 0 } else if @owed < 64 { @owed += wanted }
-  @owed >= 64
+  var wanted = error.sign() * full
+  if @band > 0 { wanted = error * full / @band }
+  if @reset_minutes > 0 { @reset = (@reset + wanted / @reset_minutes).clamp(0, full) }
+  wanted = min(wanted + @reset, full)
+  if wanted <= 0 { @owed = 0 } else if @owed < full { @owed += wanted }
+  @owed >= full
 }
 
 fn quarters(count: Int) -> Level { Level.units(250 * count) }
@@ -103,13 +105,8 @@ fn Model.tuning(self) -> Tuning {
   Tuning { target: 7.0, band: quarters(@band), reset_minutes: u32(@reset_minutes) }
 }
 
-table Mode    | band: Int | reset_minutes: Int {
-  switched    | 0         | 0
-  narrow      | 4         | 0
-  wide        | 16        | 0
-  quick_reset | 8         | 1
-  slow_reset  | 4         | 4
-}
+data Mode { band: Int where 0 <= it <= 16, reset_minutes: Int where 0 <= it <= 6 }
+  where reset_minutes == 0 or band > 0
 
 type Quarters = Int where -6 <= it <= 10
 data Spell { chlorine: Quarters, ph: Quarters, steps: Int where 1 <= it <= 20, is_stopped: Bool }
@@ -132,10 +129,10 @@ test "the controllers agree with a model in whole numbers" (
         priority == :acid or (priority == :alternate and expected.trim_chars(".").ends_with("C"))
 
       if is_acid_due and (is_acids_turn or not is_chlorine_due) {
-        models[1].owed -= 64
+        models[1].owed -= full
         expected += "A"
       } else if is_chlorine_due {
-        models[0].owed -= 64
+        models[0].owed -= full
         expected += "C"
       } else {
         expected += "."
