@@ -29,46 +29,49 @@ spec fn has_enough(tuning: Tuning, error: Int) -> Bool {
 
 spec fn has_far_too_little(tuning: Tuning, error: Int) -> Bool { error > tuning.band.units }
 
+// An on/off controller acts like one with the narrowest band that the sensor can read.
+fn band_units(tuning: Tuning) -> Int { max(tuning.band.units, 1) }
+
+// A controller counts pumping in whole parts of a step, so that shares such as tenths add up
+// exactly. One part is what the smallest error adds to the reset in a minute.
+fn parts_per_unit(tuning: Tuning) -> Int { max(Int(tuning.reset_minutes), 1) }
+
+fn full_step(tuning: Tuning) -> Int { band_units(tuning) * parts_per_unit(tuning) }
+
 // A pump is on or off for a whole step, so a controller that wants 25% runs it one step in four.
 type Controller {
   tuning: Tuning,
-  reset: F64 = 0.0,  // the part of the output that a lasting error has built up
-  owed: F64 = 0.0,   // steps of pumping that have been asked for and not yet run
+  reset: Int = 0,  // the share of the output that a lasting error has built up
+  owed: Int = 0,   // the pumping that has been asked for and not yet run
 }
   // A pump is never owed more than the turn that it's waiting for, and part of the next.
-  claim 0.0 <= @owed <= 2.0
-  claim 0.0 <= @reset <= 1.0 and (@tuning.reset_minutes > 0 or @reset == 0.0)
+  claim 0 <= @owed < 2 * full_step(@tuning)
+  claim 0 <= @reset <= full_step(@tuning) and (@tuning.reset_minutes > 0 or @reset == 0)
 
 // The error is positive when the water needs this controller's chemical.
 fn Controller.observe(edit self, error: Level) {
   claim @tuning == old @tuning
-  claim if has_enough(@tuning, error.units) { @owed == 0.0 }
+  claim if has_enough(@tuning, error.units) { @owed == 0 }
   claim if has_far_too_little(@tuning, error.units) { @is_due() }
 
   output = @next_output(error)
 
   // Nothing builds up while a pump is held, or it would pour out after the need had passed.
-  if output == 0.0 { @owed = 0.0 } else if not @is_due() { @owed += output }
+  if output == 0 { @owed = 0 } else if not @is_due() { @owed += output }
 }
 
-// The share of the time that the pump should run. Like the pump, the reset stops at 0 and at 1.
-fn Controller.next_output(edit self, error: Level) -> F64 {
-  claim if has_enough(@tuning, error.units) { result == 0.0 }
-  claim if has_far_too_little(@tuning, error.units) { result == 1.0 }
+// How much of each step the pump should run. Like the pump, the reset stops at none and at all.
+fn Controller.next_output(edit self, error: Level) -> Int {
+  claim if has_enough(@tuning, error.units) { result == 0 }
+  claim if has_far_too_little(@tuning, error.units) { result == full_step(@tuning) }
 
-  if @tuning.band == 0 {
-    return if error > 0 { 1.0 } else { 0.0 }
-  }
-
-  proportional = F64(error.units) / F64(@tuning.band.units)
-  if @tuning.reset_minutes > 0 {
-    @reset = (@reset + proportional / F64(@tuning.reset_minutes)).clamp(0.0, 1.0)
-  }
-
-  (proportional + @reset).clamp(0.0, 1.0)
+  (band, full) = (band_units(@tuning), full_step(@tuning))
+  if @tuning.reset_minutes > 0 { @reset = (@reset + error.units).clamp(0, full) }
+  proportional = error.units.clamp(-band, band) * parts_per_unit(@tuning)
+  (proportional + @reset).clamp(0, full)
 }
 
-fn Controller.is_due(self) -> Bool { @owed >= 1.0 }
+fn Controller.is_due(self) -> Bool { @owed >= full_step(@tuning) }
 
 fn interlock(is_chlorine_due: Bool, is_acid_due: Bool, favored: Pump) -> Action {
   // Every pump that's due is either run or held, and no other is.
@@ -131,8 +134,8 @@ pub fn Controllers.decide(edit self, shown: Reading, is_circulating: Bool) -> Ac
   if action.running is some(pump) {
     @last_run = pump
     match pump {
-      :chlorine => @chlorine.owed -= 1.0
-      :acid => @acid.owed -= 1.0
+      :chlorine => @chlorine.owed -= full_step(@chlorine.tuning)
+      :acid => @acid.owed -= full_step(@acid.tuning)
     }
   }
 

@@ -78,6 +78,15 @@ test "the reset builds up, keeps dosing on target, and stops at the pump's full 
   expect controllers.pumping(on_target, 3) == "..."
 }
 
+test "the widest band and the slowest reset can be counted in parts" {
+  var controllers =
+    with_chlorine(Tuning { target: 1_000_000, band: 1_000_000, reset_minutes: u32.max_value() })
+
+  expect controllers.pumping(Reading { chlorine: 0.002, ph: 7.4 }, 1) == "."
+  expect controllers.pumping(Reading { chlorine: 0.0, ph: 7.4 }, 3) == "CCC"
+  expect controllers.pumping(Reading { chlorine: 1_000_000_000_000, ph: 7.4 }, 2) == ".."
+}
+
 test "a stop in circulation neither doses nor winds the reset up" {
   var controllers = with_chlorine(Tuning { target: 2.0, band: 2.0, reset_minutes: 2 })
   expect controllers.pumping(needs_both, 60, is_circulating: false) == ".".repeat(60)

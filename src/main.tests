@@ -25,7 +25,7 @@ test "compare recommends the one setting that passes, though another uses less" 
       "Limits: chlorine 1 to 3 mg/L, pH 7.2 to 7.6.",
       "",
       "Setting  Verdict  In limits  Outside  Unseen  Chlorine     Acid  Recovery",
-      "steady   PASS        100.0%       0m      0m   33.00 L  17.00 L  53m early",
+      "steady   PASS        100.0%       0m      0m   33.20 L  17.00 L  51m early",
       "thrifty  FAIL         85.7%    2h00m   2h00m   27.00 L  11.00 L  1h53m early",
       "eager    FAIL         75.6%    3h25m   2h28m   38.80 L  20.20 L  7m early",
       "on-off   FAIL         59.9%    5h37m   2h20m   39.80 L  21.40 L  MISSED",
