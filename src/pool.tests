@@ -192,3 +192,21 @@ test "the sample is from the named zone, or else from all of the outflow" {
   plan.sensor.zone = "shallow"
   expect Pool(plan).sample(plan).chlorine == 1.0
 }
+
+// The sample from zones with equal flows, which were tested at these hundredths of a mg/L.
+fn mixed_sample(hundredths: [u8]) -> water.Level {
+  var plan = still_pool()
+  plan.zones = List.filled_by(hundredths.size, index => {
+    zone_of("{index}", 100.0, 30.0, F64(hundredths[index]) / 100.0)
+  })
+
+  Pool(plan).sample(plan).chlorine
+}
+
+// The mean is 1.2625.
+test "a sample that's halfway between two readings is the same in any order of the zones" {
+  tests: List<u8> = [199, 142, 82, 82]
+  var swapped = copy tests
+  swapped.swap(each(0..4), each(0..4))
+  expect mixed_sample(swapped) == mixed_sample(tests)
+}
