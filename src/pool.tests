@@ -210,3 +210,8 @@ test "a sample that's halfway between two readings is the same in any order of t
   swapped.swap(each(0..4), each(0..4))
   expect mixed_sample(swapped) == mixed_sample(tests)
 }
+
+test "a mixed sample is the exact mean of the tests, rounded" (hundredths: [u8; 4]) {
+  total = water.Level.units(hundredths.sum(each_test => Int(each_test) * 10))
+  expect mixed_sample(hundredths) == total.div(4, :half_even)
+}
