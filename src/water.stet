@@ -34,8 +34,10 @@ const excess_caustic = 0.05
 // How fast dirt is oxidized, per hour, for each mg/L of hypochlorous acid.
 const oxidation_rate = 3.6
 
+// Rounding to billionths first keeps floats' noise from choosing between two equally near levels.
 pub fn level(value: F64) -> Level {
-  Level.from_float(value, :half_even) else panic("a scenario's ranges keep every level finite")
+  settled = (value * 1.0e9).round() / 1.0e9
+  Level.from_float(settled, :half_even) else panic("a scenario's ranges keep every level finite")
 }
 
 pub fn to_float(value: Level) -> F64 { F64(value.units) / 1000.0 }
