@@ -10,7 +10,7 @@ Steps chlorine and pH through a pool and its slow sampling line, a minute at a t
     tmp/pool-trainer show tmp/pool.jsonc on-off      # chart one setting's day, and list its breaches
     tmp/pool-trainer csv tmp/pool.jsonc on-off       # each minute of that day, for a spreadsheet
 
-A scenario is JSON with comments, like [the example](examples/school-day.jsonc), and `-` reads one from standard input. The exit code is 1 if `compare` finds no setting that passes or `show`'s setting fails, 2 for bad input, and 3 if output was lost, or 141 if that was because its reader went away.
+A scenario is JSON with comments, like [the example](examples/school-day.jsonc), and `-` reads one from standard input. The exit code is 1 if `compare` finds no setting that passes or `show`'s setting fails, 2 for bad input, and 3 if output was lost, or 141 if that was because its reader went away. If `--help` can't be printed, it's 101.
 
 In the example, the sample takes 25 minutes to reach the sensor:
 
@@ -64,7 +64,7 @@ The proofs cover every command that finishes, starting from the scenario as it w
 **Passing**
 - Proved: a setting passes exactly when every zone's reading is within the limits at every minute of opening hours, whatever the sensor shows. Those readings are of the simulated pool's own water. A run skips no minute and no zone, and lasts a day and then until the next opening. The minutes *outside* and *unseen* are counted exactly.
 - Proved: `show` ends with the words for that verdict, and it and `compare` exit with 0 or 1 by it, unless output is lost.
-- Only tested: the chemistry and the movement of water, and so the value of a reading, against hand calculations and a separate model with finer steps. That includes that mixing makes and loses nothing, and that the order in which zones and their mixing are listed makes no difference.
+- Only tested: that the water starts as it was tested, its chemistry, its movement and the spread of a dose, and so the value of a reading, against hand calculations and a separate model with finer steps. That includes that mixing makes and loses nothing, and that the order in which zones and their mixing are listed makes no difference.
 
 **Ranking**
 - Proved: `compare` ranks every setting by its own run: by time outside the limits, then the litres of both chemicals, then its tightest recovery. So one that fails is never above one that passes. The table gets its names and verdicts in that order. The top setting is recommended if it passes, and otherwise none is.
