@@ -61,6 +61,8 @@ pub fn Pool.step(edit self, plan: Scenario, minute: Minute, pump: Pump?) {
   // No chemical is dosed while the circulation is stopped.
   proved require pump is none or every stop in plan.circulation_stops { not stop.covers(minute) }
 
+  claim @waters.size == old @waters.size
+
   // A step draws one dose from the pump that it's given, and none from the other.
   claim chemical.calls.size == if pump is none { 0 } else { 1 }
   claim before chemical(_, dosed) { pump == dosed }

@@ -73,6 +73,8 @@ pub fn run(plan: Scenario, setting: Setting) -> List<Snapshot> {
   var sensor = Sensor(plan.sensor, pool.sample(plan))
   end = last_minute(plan)
   for minute in plan.tested_at.minute..end + 1 {
+    invariant pool.waters.size == plan.zones.size
+    invariant every snapshot in snapshots { snapshot.zones.size == plan.zones.size }
     invariant pool_after(plan, snapshots) is some(replayed) and identical(replayed, pool)
     invariant sensor_after(plan, snapshots) is some(replayed) and identical(replayed, sensor)
 
