@@ -21,7 +21,7 @@ pub fn draw(plan: Scenario, snapshots: [Snapshot]) -> Text {
     {chlorine}
     pH
     {ph}
-    {strips(plan, snapshots)}{time_axis(snapshots)}
+    {strips(plan, snapshots)}{time_axis(plan, snapshots)}
     """
 }
 
@@ -146,14 +146,16 @@ fn mark_strip(
   line(label, cells)
 }
 
-fn time_axis(snapshots: [Snapshot]) -> Text {
+fn time_axis(plan: Scenario, snapshots: [Snapshot]) -> Text {
   minutes = column_minutes(snapshots)
-  var ticks = "", times = ""
+  var ticks = "", times = "", days = ""
   for part in snapshots.chunks(minutes * columns_per_tick) {
     ticks.add("┬" + "─".repeat(part.size.ceil_div(minutes) - 1))
     times.add("{schedule.clock_time(part[0].minute)}".pad_end(columns_per_tick))
+    days.add("day {schedule.day_number(part[0].minute)}".pad_end(columns_per_tick))
   }
 
   margin = " ".repeat(label_width)
-  "{margin}└{ticks}\n{margin} {times.trim_end()}\n"
+  axis = "{margin}└{ticks}\n{margin} {times.trim_end()}\n"
+  if plan.days == 1 { axis } else { "{axis}{margin} {days.trim_end()}\n" }
 }

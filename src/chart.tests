@@ -59,7 +59,17 @@ test "each plot has its own limits, and bad water at night isn't marked as faili
 }
 
 test "the shortest and the longest run fit in 80 columns" {
-  plan = Scenario { ..still_pool(), tested_at: time(each("08:00", "02:51", "08:01")) }
+  tested_at = time(each("08:00", "02:51", "08:01"))
+  plan = Scenario { ..still_pool(), tested_at, days: each(1, 2, 7) }
   drawn = draw(plan, simulation.run(plan, plan.settings[0]))
   expect drawn.lines().all(text => text.char_count() <= 80)
+}
+
+test "the time axis of a run of several days names the day under each time" {
+  plan = Scenario { ..still_pool(), days: 2 }
+  expect draw(plan, simulation.run(plan, plan.settings[0])).lines().last_items(3) == [
+    "         └{"┬───────────".repeat(5)}┬──────",
+    "          06:00       15:00       00:00       09:00       18:00       03:00",
+    "          day 1       day 1       day 2       day 2       day 2       day 3",
+  ]
 }

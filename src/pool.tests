@@ -40,14 +40,14 @@ test "moving water makes and loses nothing, and never overshoots" (
   expect pool.chlorine().all(chlorine => 1.0 <= chlorine <= 3.0)
 }
 
-test "the strongest currents make and lose nothing in two days, between zones of any size" {
+test "the strongest currents make and lose nothing in eight days, between zones of any size" {
   var plan = still_pool()
   plan.zones = List.filled_by(3, index => {
     zone_of("{index}", each(0.1, 1.0e6), each(0.001, 1.0e6), F64(index) + 1.0)
   })
 
   plan.mixing = [Mixing { between: ("0", "2"), m3_per_hour: 1.0e6 }]
-  (start, end) = (Pool(plan).contents(plan), after(plan, 2880).contents(plan))
+  (start, end) = (Pool(plan).contents(plan), after(plan, 8 * 1440).contents(plan))
   expect (end.chlorine / start.chlorine - 1.0).abs() < 1.0e-9
 }
 

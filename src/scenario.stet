@@ -5,7 +5,7 @@
 import format { Flat }
 import json { Json }
 import math { pi }
-import ./schedule { ClockTime, Minute, Period }
+import ./schedule { ClockTime, Days, Minute, Period }
 import ./water { Level, Water }
 
 pub type Name = Text where is_name(it), "can't be blank, or contain control characters"
@@ -69,7 +69,7 @@ pub data Setting is Json {
   priority: Priority = :alternate,
 }
 
-pub data Scenario is Json {
+pub data Scenario {
   tested_at: ClockTime,
   opening_hours: List<Period>,
   limits: Limits,
@@ -83,10 +83,14 @@ pub data Scenario is Json {
   chlorine_pump: ChlorinePump,
   acid_pump: AcidPump,
   settings: List<Setting>,
+  days: Days = 1,
 }
   where opening_hours.size > 0, "needs at least one period in opening_hours",
     zones.any(zone => zone.flow_m3_per_hour >= 0.001), "needs a zone with some flow",
     settings.size > 0, "needs at least one setting"
+
+// A scenario as it's entered always has one day.
+pub Scenario is Json { skip days }
 
 pub fn Scenario.find_zone(self, name: Str) -> Int? { @zones.find_where(zone => zone.name == name) }
 

@@ -84,6 +84,7 @@ test "a mistake is refused, with its place" {
       `"circulation_stop"`,
       "circulation_stop: isn't allowed here. Did you mean circulation_stops?",
     ),
+    (`"05:00",`, `"05:00", "days": 2,`, "days: isn't allowed here"),
     (`"min": 1.0`, `"min": 3.5`, "limits.chlorine: has min above max"),
     (
       `"min": 1.0`,

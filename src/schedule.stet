@@ -1,9 +1,13 @@
 // Times of day, and periods that come round every day.
 
 pub const minutes_per_day = 1440
+const max_days = 7
 
-// A time in a run, in minutes since the midnight before the water tests.
-pub type Minute = Int where 0 <= it < 3 * minutes_per_day
+pub type Days = Int where 1 <= it <= max_days, "must be 1 to 7"
+
+// A time in a run, in minutes since the midnight before the water tests. Besides its full days, a
+// run may need most of one to reach the tests, and most of another to reach the last opening.
+pub type Minute = Int where 0 <= it < (max_days + 2) * minutes_per_day
 
 pub data ClockTime { minute: Int where 0 <= it < minutes_per_day }
 

@@ -1,4 +1,4 @@
-// Runs one setting through the day, a minute at a time.
+// Runs one setting through its days, a minute at a time.
 import ./dosing { Action, Controllers }
 import ./pool { Pool }
 import ./replay { controllers_after, pool_after, sensor_after }
@@ -10,21 +10,22 @@ import ./water { Reading }
 // The true water and the sensor at one minute, and what the pumps did in the step that followed.
 pub data Snapshot { minute: Minute, zones: List<Reading>, shown: Reading, action: Action }
 
-// A run lasts a full day and then until the next opening, so that it takes in all of the opening
-// hours and the recovery from them. If the pool never closes, it lasts just the day.
+// A run lasts its full days and then until the next opening, so that it takes in all of the opening
+// hours and the recovery from them. If the pool never closes, it lasts just the days.
 pub fn last_minute(plan: Scenario) -> Minute {
-  spec earliest = plan.tested_at.minute + 1440
+  spec earliest = plan.tested_at.minute + plan.days * 1440
   claim result >= earliest
   claim every minute in earliest..result { not plan.opens_at(minute) }
   claim plan.opens_at(result)
-    or every minute in earliest..earliest + 1440 { not plan.opens_at(minute) }
+    or (result == earliest
+      and every minute in earliest..earliest + 1440 { not plan.opens_at(minute) })
 
-  day_later = plan.tested_at.minute + minutes_per_day
-  for minute in day_later..day_later + minutes_per_day {
+  days_later = plan.tested_at.minute + plan.days * minutes_per_day
+  for minute in days_later..days_later + minutes_per_day {
     if plan.opens_at(minute) { return minute }
   }
 
-  day_later
+  days_later
 }
 
 pub fn run(plan: Scenario, setting: Setting) -> List<Snapshot> {

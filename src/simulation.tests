@@ -43,6 +43,33 @@ test "a run ends at the first opening that's a day or more after the tests" {
   expect schedule.describe(last_minute(plan)) == expected
 }
 
+test "a run of several days ends at the first opening that's at least that long after the tests" {
+  (days, tested_at, from, to, expected) = each(
+    (2, "06:00", "08:00", "20:00", "day 3 08:00"),
+    (2, "08:00", "08:00", "20:00", "day 3 08:00"),
+    (2, "08:01", "08:00", "20:00", "day 4 08:00"),
+    (7, "23:59", "23:58", "02:00", "day 9 23:58"),
+    (7, "06:00", "00:00", "24:00", "day 8 06:00"),
+  )
+
+  opening_hours = [period(from, to)]
+  plan = Scenario { ..still_pool(), days, tested_at: time(tested_at), opening_hours }
+  expect schedule.describe(last_minute(plan)) == expected
+}
+
+// The line is so long that the first day's lesson isn't answered until the second day.
+test "the water, the line and the controllers carry on overnight, and a stop comes round daily" {
+  var plan = Scenario { ..with_lesson(1440), circulation_stops: [period("11:00", "11:30")] }
+  one_day = first_run(plan)
+  plan.days = 3
+  three_days = first_run(plan)
+  expect three_days[..one_day.size] == one_day
+  expect first_dose(plan) == first_dose(with_lesson(0)) + 1440 + 30
+  dosed = three_days.filter(snapshot => snapshot.action.running is not none)
+  expect dosed.any(snapshot => snapshot.minute == 1440 + 659)
+  expect dosed.all(snapshot => not (660 <= snapshot.minute % 1440 < 690))
+}
+
 test "no pump runs in the last minute, which is after the run has ended" {
   var plan = still_pool()
   plan.settings[0].chlorine.target = 1000
@@ -85,8 +112,8 @@ test "a stop halts the pumps and the sampling line, and dosing resumes after it"
   }
 }
 
-test "the largest pumps can flood the smallest pool for two days" {
-  var plan = still_pool()
+test "the largest pumps can flood the smallest pool for the longest run" {
+  var plan = Scenario { ..still_pool(), days: 7 }
   plan.tested_at = time("08:01")
   plan.zones = [zone_of("bucket", 0.1, each(0.001, 1.0e6))]
   plan.sensor.delay_minutes = u32.max_value()
@@ -95,7 +122,11 @@ test "the largest pumps can flood the smallest pool for two days" {
   plan.settings[0].chlorine = Tuning { target: 3.0 }
   plan.settings[0].ph = Tuning { target: 7.0 }
   plan.settings[0].priority = each(Priority.all)
-  expect first_run(plan).all(snapshot => -9.0 < snapshot.zones[0].ph < 23.0)
+  snapshots = first_run(plan)
+  expect snapshots.all(snapshot => -9.0 < snapshot.zones[0].ph < 23.0)
+  outcome = comparison.summarize(plan, plan.settings[0], snapshots)
+  expect outcome.chlorine.litres() + outcome.acid.litres() == 1_919_833.333
+  expect report.day(plan, outcome, snapshots).contains("\nFAIL: ")
 }
 
 // The tolerances are about what a poolside photometer can tell apart.
