@@ -3,6 +3,7 @@ import format { Flat }
 import ./dosing { Action }
 import ./scenario { AcidPump, ChlorinePump, Limits, Range, Rates, Sampling, Scenario }
 import ./scenario { Setting, Tuning, Visit, WaterTest, Zone }
+import ./scenario_file
 import ./schedule { ClockTime, Period }
 import ./simulation { Snapshot }
 import ./water { Reading }
@@ -36,6 +37,11 @@ pub fn still_pool() -> Scenario {
       Setting { name: "plain", chlorine: Tuning { target: 2.0 }, ph: Tuning { target: 7.4 } },
     ],
   }
+}
+
+// The example's text, with these trials in place of any of its own.
+pub fn example_with_trials(trials: Str) -> Text {
+  "{scenario_file.example.trim_end().trim_suffix("}")}, \"trials\": [{trials}]}"
 }
 
 pub const ideal = Reading { chlorine: 2.0, ph: 7.4 }

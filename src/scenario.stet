@@ -16,6 +16,11 @@ pub type TestedPh = F64 where 4.5 <= it <= 14.0, "must be 4.5 to 14"
 pub type Strength = F64 where 0.0 < it <= 1000.0, "must be above 0, and at most 1000"
 pub type PumpRate = F64 where 0.0 <= it <= 10_000.0, "must be 0 to 10000"
 pub type Threshold = Level where 0 <= it <= 1_000_000, "must be 0 to 1000000"
+pub type Percent = Int where 0 <= it <= 1000, "must be 0 to 1000"
+pub type TrialName = Name where it != as_entered, "can't be \"as entered\""
+
+// What the run with no trial is called.
+pub const as_entered = "as entered"
 
 fn is_name(text: Str) -> Bool {
   not text.is_blank() and not text.chars.any(char => char.is_unsafe_to_print() or char < ' ')
@@ -69,6 +74,19 @@ pub data Setting is Json {
   priority: Priority = :alternate,
 }
 
+// A harder day, or several, as changes to the scenario as entered.
+pub data Trial is Json {
+  name: TrialName,
+  visitors_percent: Percent = 100,
+  sun_percent: Percent = 100,
+  flow_percent: Percent = 100,
+  chlorine_strength_percent: Percent = 100,
+  delay_minutes: u32? = none,
+  extra_visitors: List<Visit> = [],
+  extra_stops: List<Period> = [],
+  days: Days = 1,
+}
+
 pub data Scenario {
   tested_at: ClockTime,
   opening_hours: List<Period>,
@@ -83,14 +101,17 @@ pub data Scenario {
   chlorine_pump: ChlorinePump,
   acid_pump: AcidPump,
   settings: List<Setting>,
+  trials: List<Trial> = [],
   days: Days = 1,
 }
   where opening_hours.size > 0, "needs at least one period in opening_hours",
-    zones.any(zone => zone.flow_m3_per_hour >= 0.001), "needs a zone with some flow",
+    has_some_flow(zones), "needs a zone with some flow",
     settings.size > 0, "needs at least one setting"
 
-// A scenario as it's entered always has one day.
+// Only a trial can ask for more than one day.
 pub Scenario is Json { skip days }
+
+pub fn has_some_flow(zones: [Zone]) -> Bool { zones.any(zone => zone.flow_m3_per_hour >= 0.001) }
 
 pub fn Scenario.find_zone(self, name: Str) -> Int? { @zones.find_where(zone => zone.name == name) }
 

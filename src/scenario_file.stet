@@ -1,6 +1,7 @@
 // Reads a scenario, and says where the mistake is if there is one.
 import json
-import ./scenario { Scenario }
+import ./scenario { Scenario, Visit }
+import ./trials
 
 pub const example: Str = embed "../examples/school-day.jsonc"
 
@@ -13,10 +14,12 @@ pub fn Invalid.message(self) -> Text {
 
 pub fn parse(source: [u8]) -> Scenario {
   parsed = decode(source) catch e { fail Invalid { path: e.path, reason: "{e.reason}" } }
-  check_unique("zones", parsed.zones.map(zone => zone.name))
-  check_unique("settings", parsed.settings.map(setting => setting.name))
+  check_unique(parsed.zones.map(zone => zone.name), _ => "zones")
+  check_unique(parsed.settings.map(setting => setting.name), _ => "settings")
+  check_unique(parsed.trials.map(trial => trial.name), index => "trials[{index}]")
   check_zone_names(parsed)
   check_water_tests(parsed)
+  check_trials(parsed)
   parsed
 }
 
@@ -25,11 +28,11 @@ fn decode(source: [u8]) -> Scenario {
   document.root().decode_strict<Scenario>()
 }
 
-fn check_unique(field: Str, names: [Text]) {
+fn check_unique(names: [Text], path_of: fn(Int) -> Text) {
   var seen = Set<Text>()
-  for name in names {
+  for index, name in names {
     if seen.has(name) {
-      fail Invalid { path: field, reason: "two are named \"{name}\"" }
+      fail Invalid { path: path_of(index), reason: "two are named \"{name}\"" }
     }
 
     seen.add(name)
@@ -42,11 +45,14 @@ fn check_zone_names(parsed: Scenario) {
     check_zone_name(parsed, "mixing[{index}]", link.between.1)
   }
 
-  for index, visit in parsed.visitors {
-    if visit.zone is some(name) { check_zone_name(parsed, "visitors[{index}]", name) }
-  }
-
+  check_visited_zones(parsed, "visitors", parsed.visitors)
   if parsed.sensor.zone is some(name) { check_zone_name(parsed, "sensor", name) }
+}
+
+fn check_visited_zones(parsed: Scenario, path: Str, visitors: [Visit]) {
+  for index, visit in visitors {
+    if visit.zone is some(name) { check_zone_name(parsed, "{path}[{index}]", name) }
+  }
 }
 
 fn check_zone_name(parsed: Scenario, path: Str, name: Str) {
@@ -59,5 +65,13 @@ fn check_water_tests(parsed: Scenario) {
       path: "zones[{index}].water_test",
       reason: "the alkalinity is too low for that pH and chlorine",
     }
+  }
+}
+
+fn check_trials(parsed: Scenario) {
+  for index, trial in parsed.trials {
+    path = "trials[{index}]"
+    check_visited_zones(parsed, "{path}.extra_visitors", trial.extra_visitors)
+    _ = trials.apply(parsed, trial) catch e { fail Invalid { path, reason: e.reason } }
   }
 }

@@ -1,3 +1,5 @@
+import ./fixtures
+
 // The complaint about the example, once some of its text has been replaced.
 fn complaint(before: Str, after: Str) -> Text {
   _ = parse(example.replace(before, after)) catch e { return e.message() }
@@ -115,4 +117,75 @@ test "a mistake is refused, with its place" {
   )
 
   expect complaint(before, after) == message
+}
+
+// The complaint about the example's second trial, once some of the example has been replaced.
+fn trial_complaint(trial: Str, before: Str = "", after: Str = "") -> Text {
+  source = fixtures.example_with_trials("\{\"name\": \"first\"}, \{{trial}}")
+  _ = parse(if before.is_empty() { source } else { source.replace(before, after) }) catch e {
+    return e.message()
+  }
+
+  "accepted"
+}
+
+test "a trial's name follows the rules for a setting's, and can't be as entered" {
+  (name, message) = each(
+    (`"name": "steady"`, "accepted"),
+    (`"name": "as entered "`, "accepted"),
+    (`"name": "as entered"`, `trials[1].name: can't be "as entered"`),
+    (`"name": "first"`, `trials[1]: two are named "first"`),
+    (`"name": " "`, "trials[1].name: can't be blank, or contain control characters"),
+    (`"name": "a\nb"`, "trials[1].name: can't be blank, or contain control characters"),
+    ("", "trials[1].name: is needed"),
+  )
+
+  expect trial_complaint(name) == message
+}
+
+test "a bad trial is refused, with its place" {
+  (field, message) = each(
+    (`"visitors_percent": 1001`, ".visitors_percent: must be 0 to 1000"),
+    (`"sun_percent": -1`, ".sun_percent: must be 0 to 1000"),
+    (`"flow_percent": 99.5`, ".flow_percent: must be a whole number"),
+    (`"delay_minutes": -1`, ".delay_minutes: must be 0 to 4294967295"),
+    (`"days": 0`, ".days: must be 1 to 7"),
+    (`"days": 8`, ".days: must be 1 to 7"),
+    (`"day": 2`, ".day: isn't allowed here. Did you mean days?"),
+    (`"extra_stops": [{"from": "12:00"}]`, ".extra_stops[0].to: is needed"),
+    (
+      `"extra_visitors": [{"from": "12:00", "to": "13:00", "count": 1, "zone": "spa"}]`,
+      `.extra_visitors[0]: no zone is named "spa"`,
+    ),
+    (`"flow_percent": 0`, ": needs a zone with some flow"),
+    (
+      `"chlorine_strength_percent": 0`,
+      ": needs the chlorine's strength to be above 0, and at most 1000",
+    ),
+  )
+
+  expect trial_complaint("\"name\": \"t\", {field}") == "trials[1]{message}"
+}
+
+test "a trial may take a number to the edge of its range, and no further" {
+  (percent, field, before, edge, beyond) = each(
+    (`"visitors_percent": 300`, "count", "12 ", "1431655765", "1431655766"),
+    (`"sun_percent": 1000`, "peak_loss_per_hour", "0.5", "100000", "100000.001"),
+    (`"flow_percent": 1000`, "flow_m3_per_hour", "45", "100000", "100000.001"),
+    (`"chlorine_strength_percent": 625`, "strength_g_per_litre", "140", "160", "160.001"),
+  )
+
+  (trial, key) = ("\"name\": \"t\", {percent}", "\"{field}\": ")
+  expect trial_complaint(trial, key + before, key + edge) == "accepted"
+  expect trial_complaint(trial, key + before, key + beyond).starts_with("trials[1]: ")
+}
+
+test "a trial may leave just the least flow that a pool needs" {
+  source = fixtures.example_with_trials(`{"name": "t", "flow_percent": 10}`)
+  one_flowing = source.replace(`"flow_m3_per_hour": 40`, `"flow_m3_per_hour": 0`)
+  expect parse(one_flowing.replace(`_hour": 45`, `_hour": 0.01`)) succeeds
+  expect parse(one_flowing.replace(`_hour": 45`, `_hour": 0.0099`)) fails Invalid {
+    path: "trials[0]",
+    reason: "needs a zone with some flow",
+  }
 }

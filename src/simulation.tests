@@ -4,10 +4,11 @@ import ./fixtures { period, still_pool, time, visit, zone_of }
 import ./plain_model
 import ./pool { Pump }
 import ./report
-import ./scenario { AcidPump, ChlorinePump, Priority, Tuning }
+import ./scenario { AcidPump, ChlorinePump, Priority, Trial, Tuning }
 import ./scenario_file
 import ./schedule { Period }
 import ./spreadsheet
+import ./trials
 import ./water { Level }
 
 fn first_run(plan: Scenario) -> List<Snapshot> { run(plan, plan.settings[0]) }
@@ -188,6 +189,7 @@ fn made_acceptable(take plan: Scenario) -> Scenario {
 
   if plan.sensor.zone is not none { plan.sensor.zone = last }
   plan.settings.truncate(1)
+  plan.trials.clear()
   plan
 }
 
@@ -202,4 +204,26 @@ test "any scenario that's accepted can be run and printed" (drawn: SmallScenario
   expect (figures.words().get(1) == "100.0%") == outcome.verdict.passes()
   expect report.day(plan, outcome, snapshots).contains("\nOutside from") != outcome.verdict.passes()
   expect spreadsheet.format(plan, snapshots).lines().size == snapshots.size + 1
+}
+
+test "any trial is refused by its place, or gives a scenario that's accepted and can be run" (
+  drawn: SmallScenario,
+  trial: Trial,
+) {
+  var entered = Scenario { ..made_acceptable(drawn), trials: [trial] }
+  for edit group in entered.trials[0].extra_visitors {
+    if group.zone is not none { group.zone = "0" }
+  }
+
+  plan = scenario_file.parse(json.encode(entered)) catch e {
+    expect e.path == "trials[0]"
+    return
+  }
+
+  changed = trials.scenario_for(plan, plan.trials[0])
+  expect scenario_file.parse(json.encode(changed)) == Scenario { ..changed, days: 1 }
+  snapshots = first_run(changed)
+  outcome = comparison.summarize(changed, plan.settings[0], snapshots)
+  expect report.day(changed, outcome, snapshots).contains("\nOutside from")
+    != outcome.verdict.passes()
 }
