@@ -9,6 +9,7 @@ import ./scenario { Scenario, Setting }
 import ./scenario_file
 import ./simulation
 import ./spreadsheet
+import ./trials
 import ./verdict { keeps_limits_while_open }
 
 // The rules for dosing are proved of `simulation.run`, so nothing else may step a pool.
@@ -16,12 +17,17 @@ claim never uses pool.Pool.step except [simulation.run]
 
 // Steps chlorine and pH through a pool's day, to show how its two dosing controllers behave.
 type Command =
-  | example                                    // print a scenario to start from
-  | compare(file: cli.FileOrDash)              // rank the scenario's settings
-  | show(file: cli.FileOrDash, setting: Text)  // explain one setting's day
-  | csv(file: cli.FileOrDash, setting: Text)   // print each minute of that day as CSV
+  | example                                             // print a scenario to start from
+  | compare(file: cli.FileOrDash)                       // rank the scenario's settings
+  | show(file: cli.FileOrDash, setting: Text, Options)  // explain one setting's day
+  | csv(file: cli.FileOrDash, setting: Text, Options)   // print each minute of that day as CSV
+
+data Options {
+  trial: Text?,  // run this one of the scenario's trials
+}
 
 Command is cli.Cli
+Options is cli.Cli { trial as "--trial NAME" }
 
 // A mistake in what the operator gave, worded for them.
 type BadInput { message: Text }
@@ -42,6 +48,26 @@ fn find_setting(plan: Scenario, name: Str) -> Setting {
   fail BadInput { message: "no setting is named \"{name}\" (the scenario has {names})" }
 }
 
+// The scenario as entered, unless a trial is named.
+fn in_trial(plan: Scenario, trial_name: Text?) -> Scenario {
+  claim if trial_name is none { succeeds and identical(result, plan) }
+  claim if trial_name is some(name) { succeeds == plan.trials.any(trial => trial.name == name) }
+  claim if succeeds and trial_name is some(name) {
+    any trial in plan.trials {
+      trial.name == name and identical(result, trials.scenario_for(plan, trial))
+    }
+  }
+
+  name = trial_name else return plan
+  if plan.trials.first_where(trial => trial.name == name) is some(found) {
+    return trials.scenario_for(plan, found)
+  }
+
+  names = plan.trials.map(trial => trial.name).join(", ")
+  listed = if names.is_empty() { "no trials" } else { names }
+  fail BadInput { message: "no trial is named \"{name}\" (the scenario has {listed})" }
+}
+
 fn compare(plan: Scenario) -> Output {
   claim result.text == report.ranking(plan, comparison.compare(plan))
 
@@ -57,7 +83,8 @@ fn compare(plan: Scenario) -> Output {
   }
 }
 
-fn show(plan: Scenario, name: Str) -> Output {
+// If a trial is named, the plan is that trial's scenario.
+fn show(plan: Scenario, name: Str, trial_name: Text?) -> Output {
   claim succeeds == plan.settings.any(setting => setting.name == name)
 
   // The exit code and the closing words both follow the rule for passing.
@@ -69,7 +96,10 @@ fn show(plan: Scenario, name: Str) -> Output {
   setting = find_setting(plan, name)
   snapshots = simulation.run(plan, setting)
   outcome = comparison.summarize(plan, setting, snapshots)
-  Output { text: report.day(plan, outcome, snapshots), is_failing: not outcome.verdict.passes() }
+  Output {
+    text: report.day(plan, outcome, snapshots, trial_name),
+    is_failing: not outcome.verdict.passes(),
+  }
 }
 
 fn export(plan: Scenario, name: Str) -> Output {
@@ -82,15 +112,17 @@ fn run(command: Command) -> Output {
     any load(source) returned plan { source == file and result == compare(plan) }
   }
 
-  claim if succeeds and command is :show(file, name) {
-    any load(source) returned plan { source == file and result == show(plan, name) }
+  claim if succeeds and command is :show(file, name, options) {
+    any load(source) returned plan {
+      source == file and result == show(in_trial(plan, options.trial), name, options.trial)
+    }
   }
 
   match command {
     :example => Output { text: scenario_file.example }
     :compare(file) => compare(load(file))
-    :show(file, name) => show(load(file), name)
-    :csv(file, name) => export(load(file), name)
+    :show(file, name, options) => show(in_trial(load(file), options.trial), name, options.trial)
+    :csv(file, name, options) => export(in_trial(load(file), options.trial), name)
   }
 }
 

@@ -71,12 +71,17 @@ pub spec fn ends_with_verdict(text: [u8], passes: Bool) -> Bool {
   }
 }
 
-// One setting's day in full.
-pub fn day(plan: Scenario, outcome: Outcome, snapshots: [Snapshot]) -> Text {
+// One setting's run in full.
+pub fn day(
+  plan: Scenario,
+  outcome: Outcome,
+  snapshots: [Snapshot],
+  trial_name: Text? = none,
+) -> Text {
   claim ends_with_verdict(result, outcome.verdict.passes())
 
   sections = [
-    setting_section(plan, outcome),
+    setting_section(plan, outcome, trial_name),
     chart.draw(plan, snapshots),
     extremes_section(plan, snapshots),
     breaches_section(plan, snapshots),
@@ -88,10 +93,11 @@ pub fn day(plan: Scenario, outcome: Outcome, snapshots: [Snapshot]) -> Text {
   sections.filter(section => not section.is_empty()).join("\n")
 }
 
-fn setting_section(plan: Scenario, outcome: Outcome) -> Text {
+fn setting_section(plan: Scenario, outcome: Outcome, trial_name: Text?) -> Text {
   setting = outcome.setting
+  trial_line = if trial_name is some(name) { "\nTrial: {name}" } else { "" }
   """
-    Setting: {setting.name}
+    Setting: {setting.name}{trial_line}
     Chlorine: {tuning_text(setting.chlorine)}.
     pH: {tuning_text(setting.ph)}.
     When both pumps are due, {priority_text(setting.priority)}.
