@@ -73,7 +73,7 @@ spec fn delivered(plan: Scenario, outcome: Outcome) -> Int {
 }
 
 // Time outside the limits counts first, then the litres of both chemicals, and then recovery.
-spec fn is_no_worse(plan: Scenario, a: Outcome, b: Outcome) -> Bool {
+pub spec fn is_no_worse(plan: Scenario, a: Outcome, b: Outcome) -> Bool {
   (a_litres, b_litres) = (delivered(plan, a), delivered(plan, b))
   if a.verdict.outside_minutes != b.verdict.outside_minutes {
     a.verdict.outside_minutes < b.verdict.outside_minutes
@@ -131,12 +131,15 @@ fn ranked(outcomes: [Outcome]) -> List<Outcome> {
     }
   }
 
-  outcomes.sorted_by(
-    outcome => (
-      outcome.verdict.outside_minutes,
-      outcome.chlorine.sixtieths + outcome.acid.sixtieths,
-      (outcome.tightest_recovery() else :not_needed).rank(),
-    )
+  outcomes.sorted_by(outcome => outcome.rank())
+}
+
+// Better outcomes sort first.
+pub fn Outcome.rank(self) -> (Int, Exact, (Int, Int)) {
+  (
+    @verdict.outside_minutes,
+    @chlorine.sixtieths + @acid.sixtieths,
+    (@tightest_recovery() else :not_needed).rank(),
   )
 }
 

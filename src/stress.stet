@@ -1,0 +1,124 @@
+// Tries each setting as entered and in every trial, and puts the settings in order.
+import ./comparison { Outcome }
+import ./scenario { Scenario, Setting, Trial }
+import ./simulation { Snapshot }
+import ./trials
+import ./verdict { Breach, Verdict, keeps_limits_while_open }
+
+// The rule for passing every run, in the operator's terms.
+pub spec fn holds_in_every_run(plan: Scenario, setting: Setting) -> Bool {
+  keeps_limits_while_open(plan, simulation.run(plan, setting)) and every trial in plan.trials {
+    changed = trials.scenario_for(plan, trial)
+    keeps_limits_while_open(changed, simulation.run(changed, setting))
+  }
+}
+
+pub data Run { name: Text, verdict: Verdict, first_breach: Breach? }
+
+fn Run.new(name: Str, plan: Scenario, snapshots: [Snapshot]) -> Run {
+  claim result.name == name and result.verdict == verdict.judge(plan, snapshots)
+
+  Run {
+    name,
+    verdict: verdict.judge(plan, snapshots),
+    first_breach: verdict.breaches(plan, snapshots).first(),
+  }
+}
+
+fn run_trial(plan: Scenario, setting: Setting, trial: Trial) -> Run {
+  changed = trials.scenario_for(plan, trial)
+  Run(trial.name, changed, simulation.run(changed, setting))
+}
+
+// How one setting fared. The first run is the one as entered, and the trials follow in order.
+pub data Standing { as_entered: Outcome, runs: List<Run> }
+
+pub fn Standing.failed_runs(self) -> Int { @runs.count(run => not run.verdict.passes()) }
+
+pub fn Standing.passes(self) -> Bool { @runs.all(run => run.verdict.passes()) }
+
+pub fn Standing.outside_minutes(self) -> Int { @runs.sum(run => run.verdict.outside_minutes) }
+
+fn try_setting(plan: Scenario, setting: Setting) -> Standing {
+  // The run as entered is the one that `compare` makes, and each trial gets a run of its own.
+  claim result.as_entered == comparison.summarize(plan, setting, simulation.run(plan, setting))
+  claim result.runs.size == plan.trials.size + 1
+  claim result.runs[0].verdict == result.as_entered.verdict
+  claim every index, trial in plan.trials {
+    changed = trials.scenario_for(plan, trial)
+    result.runs[index + 1].name == trial.name
+      and result.runs[index + 1].verdict == verdict.judge(changed, simulation.run(changed, setting))
+  }
+
+  claim result.passes() == holds_in_every_run(plan, setting)
+
+  snapshots = simulation.run(plan, setting)
+  var runs: List<Run> = [Run(scenario.as_entered, plan, snapshots)]
+  runs += plan.trials.map(trial => run_trial(plan, setting, trial))
+  Standing { as_entered: comparison.summarize(plan, setting, snapshots), runs }
+}
+
+// A pass as entered counts first, then failed runs, then time outside, and then `compare`'s order.
+spec fn is_no_worse(plan: Scenario, a: Standing, b: Standing) -> Bool {
+  if a.as_entered.verdict.passes() != b.as_entered.verdict.passes() {
+    a.as_entered.verdict.passes()
+  } else if a.failed_runs() != b.failed_runs() {
+    a.failed_runs() < b.failed_runs()
+  } else if a.outside_minutes() != b.outside_minutes() {
+    a.outside_minutes() < b.outside_minutes()
+  } else {
+    comparison.is_no_worse(plan, a.as_entered, b.as_entered)
+  }
+}
+
+// Tries every setting, and returns the best first.
+pub fn standings(plan: Scenario) -> List<Standing> {
+  // No setting is left out or made up.
+  claim result.size == plan.settings.size
+  claim every setting in plan.settings {
+    any standing in result { standing.as_entered.setting == setting }
+  }
+
+  claim every standing in result { plan.settings.has(standing.as_entered.setting) }
+
+  claim every later in 0..result.size {
+    every earlier in 0..later { is_no_worse(plan, result[earlier], result[later]) }
+  }
+
+  // A setting that fails any run is never above one that passes them all.
+  claim every later in 0..result.size {
+    every earlier in 0..later {
+      if result[later].passes() { result[earlier].passes() }
+    }
+  }
+
+  // Each standing is of that setting's own runs, and has the right verdict for them.
+  claim every standing in result { standing == try_setting(plan, standing.as_entered.setting) }
+  claim every standing in result {
+    standing.passes() == holds_in_every_run(plan, standing.as_entered.setting)
+  }
+
+  ranked(plan.settings.map(setting => try_setting(plan, setting)))
+}
+
+// Ties stay in the scenario's order, as they do in `compare`.
+fn ranked(unranked: [Standing]) -> List<Standing> {
+  claim is_permutation(result, unranked)
+
+  unranked.sorted_by(
+    standing => (
+      not standing.as_entered.verdict.passes(),
+      standing.failed_runs(),
+      standing.outside_minutes(),
+      standing.as_entered.rank(),
+    )
+  )
+}
+
+pub fn recommended(ranking: [Standing]) -> Standing? {
+  claim (result is none) == not ranking.any(standing => standing.passes())
+  claim if result is some(best) { best.passes() and ranking.has(best) }
+  claim if ranking.first() is some(top) and top.passes() { result == top }
+
+  ranking.first_where(standing => standing.passes())
+}
