@@ -39,6 +39,12 @@ pub fn still_pool() -> Scenario {
   }
 }
 
+// The example's pool and day, with these settings and trials.
+pub fn example_with(settings: Str, trials: Str) -> Text {
+  pool_and_day = scenario_file.example.cut_text(`"settings": [`).0
+  "{pool_and_day}\"settings\": [{settings}], \"trials\": [{trials}]}"
+}
+
 // The example's text, with these trials in place of any of its own.
 pub fn example_with_trials(trials: Str) -> Text {
   "{scenario_file.example.trim_end().trim_suffix("}")}, \"trials\": [{trials}]}"

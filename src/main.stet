@@ -9,6 +9,7 @@ import ./scenario { Scenario, Setting }
 import ./scenario_file
 import ./simulation
 import ./spreadsheet
+import ./stress
 import ./trials
 import ./verdict { keeps_limits_while_open }
 
@@ -17,10 +18,11 @@ claim never uses pool.Pool.step except [simulation.run]
 
 // Steps chlorine and pH through a pool's day, to show how its two dosing controllers behave.
 type Command =
-  | example                                             // print a scenario to start from
-  | compare(file: cli.FileOrDash)                       // rank the scenario's settings
+  | example  // print a scenario to start from
+  | compare(file: cli.FileOrDash)  // rank the scenario's settings
+  | stress(file: cli.FileOrDash)  // rank them by how they hold in the scenario's trials
   | show(file: cli.FileOrDash, setting: Text, Options)  // explain one setting's day
-  | csv(file: cli.FileOrDash, setting: Text, Options)   // print each minute of that day as CSV
+  | csv(file: cli.FileOrDash, setting: Text, Options)  // print each minute of that day as CSV
 
 data Options {
   trial: Text?,  // run this one of the scenario's trials
@@ -83,6 +85,20 @@ fn compare(plan: Scenario) -> Output {
   }
 }
 
+fn stress_test(plan: Scenario) -> Output {
+  claim result.text == report.stress_ranking(plan, stress.standings(plan))
+
+  // It's failing exactly when no setting keeps the limits in every run.
+  claim result.is_failing
+    == every setting in plan.settings { not stress.holds_in_every_run(plan, setting) }
+
+  standings = stress.standings(plan)
+  Output {
+    text: report.stress_ranking(plan, standings),
+    is_failing: stress.recommended(standings) is none,
+  }
+}
+
 // If a trial is named, the plan is that trial's scenario.
 fn show(plan: Scenario, name: Str, trial_name: Text?) -> Output {
   claim succeeds == plan.settings.any(setting => setting.name == name)
@@ -112,6 +128,10 @@ fn run(command: Command) -> Output {
     any load(source) returned plan { source == file and result == compare(plan) }
   }
 
+  claim if succeeds and command is :stress(file) {
+    any load(source) returned plan { source == file and result == stress_test(plan) }
+  }
+
   claim if succeeds and command is :show(file, name, options) {
     any load(source) returned plan {
       source == file and result == show(in_trial(plan, options.trial), name, options.trial)
@@ -121,6 +141,7 @@ fn run(command: Command) -> Output {
   match command {
     :example => Output { text: scenario_file.example }
     :compare(file) => compare(load(file))
+    :stress(file) => stress_test(load(file))
     :show(file, name, options) => show(in_trial(load(file), options.trial), name, options.trial)
     :csv(file, name, options) => export(in_trial(load(file), options.trial), name)
   }

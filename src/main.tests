@@ -1,6 +1,6 @@
 // These tests run the real main on a simulated machine.
 import server/scenarios { CommandResult, run_command, start_command }
-import ./fixtures { example_with_trials }
+import ./fixtures { example_with, example_with_trials }
 
 fn with_tool(scene: fn()) {
   scenarios.run(main, autostart: false, files: [("pool", scenario_file.example)], scene)
@@ -49,9 +49,9 @@ test "compare exits with 1 when no setting passes" with scenarios {
 
 test "show exits with 0 for a pass, and with 1 for a fail" with scenarios {
   with_tool(() => {
-    steady = run_command("show pool steady")
-    expect steady.exit_code == 0 and steady.stdout.contains("\nPASS: ")
-    expect not steady.stdout.contains("Outside from")
+    passing = run_command("show pool steady")
+    expect passing.exit_code == 0 and passing.stdout.contains("\nPASS: ")
+    expect not passing.stdout.contains("Outside from")
     on_off = run_command("show pool on-off")
     expect on_off.exit_code == 1 and on_off.stdout.contains("\nFAIL: ")
     expect on_off.stdout.contains("chlorine high")
@@ -236,12 +236,167 @@ test "an unknown trial exits with 2, and lists the trials" with scenarios {
 }
 
 test "every command refuses a file with a bad trial" with scenarios {
-  command = each("compare -", "show - steady", "csv - steady --trial busy")
+  command = each("compare -", "stress -", "show - steady", "csv - steady --trial busy")
   source = example_with_trials(
     `{"name": "busy", "visitors_percent": 150}, {"name": "blocked", "flow_percent": 0}`
   )
 
   with_tool(() => {
     expect run_command(command, source) == refusal("trials[1]: needs a zone with some flow")
+  })
+}
+
+fn setting_json(name: Str, chlorine: F64, band: F64, ph: F64) -> Text {
+  "\{\"name\": \"{name}\", \"chlorine\": \{\"target\": {chlorine}, \"band\": {band}}, "
+    + "\"ph\": \{\"target\": {ph}, \"band\": 0.6}}"
+}
+
+const thrifty = setting_json("thrifty", 1.8, 3.0, 7.5)
+const lean = setting_json("lean", 2.0, 2.5, 7.55)
+const sturdy = setting_json("sturdy", 2.2, 2.5, 7.55)
+const steady = setting_json("steady", 2.4, 3.0, 7.4)
+const high = setting_json("high", 2.8, 3.0, 7.55)
+
+const margins = """
+  \{ "name": "busy", "visitors_percent": 110 },
+  \{ "name": "stale stock", "chlorine_strength_percent": 85 },
+  \{ "name": "slow line", "delay_minutes": 30 },
+  \{ "name": "week", "days": 7 }
+  """
+
+test "stress recommends a setting that holds, and says where the others fail" with scenarios {
+  source = example_with("{lean}, {steady}, {sturdy}", margins)
+  stdout = """
+    Setting  Verdict  Passed  Outside  Chlorine     Acid
+    sturdy   PASS     5 of 5       0m   31.80 L   9.20 L
+    steady   PASS     5 of 5       0m   33.20 L  17.00 L
+    lean     FAIL     1 of 5      50m   29.80 L   9.00 L
+
+    Setting  Fails        Outside  From         Zone     Fault
+    lean     busy             20m  day 1 10:23  shallow  chlorine low
+    lean     stale stock      18m  day 1 10:29  shallow  chlorine low
+    lean     slow line        11m  day 1 10:38  shallow  chlorine low
+    lean     week              1m  day 6 14:33  shallow  chlorine low
+
+    Best setting that passes every run: sturdy
+
+    """
+
+  with_tool(() => {
+    expect run_command("stress -", source) == CommandResult { stdout }
+  })
+}
+
+test "compare still recommends the cheapest pass, though it fails every trial" with scenarios {
+  source = example_with("{lean}, {steady}, {sturdy}", margins)
+  stdout = """
+    From day 1 05:00 to day 2 07:00.
+    Limits: chlorine 1 to 3 mg/L, pH 7.2 to 7.6.
+
+    Setting  Verdict  In limits  Outside  Unseen  Chlorine     Acid  Recovery
+    lean     PASS        100.0%       0m      0m   29.80 L   9.00 L  1h55m early
+    sturdy   PASS        100.0%       0m      0m   31.80 L   9.20 L  54m early
+    steady   PASS        100.0%       0m      0m   33.20 L  17.00 L  51m early
+
+    In limits: the share of opening hours with every zone within the limits.
+    Unseen: the part of the time outside them when the sensor showed nothing wrong.
+    Recovery: the tightest one before any opening.
+
+    Best setting that passes: lean
+
+    """
+
+  with_tool(() => {
+    expect run_command("compare -", source) == CommandResult { stdout }
+  })
+}
+
+test "stress exits with 1 when no setting passes every run" with scenarios {
+  source = example_with("{thrifty}, {lean}, {steady}, {high}", hard_days)
+  stdout = """
+    Setting  Verdict  Passed  Outside  Chlorine     Acid
+    steady   FAIL     2 of 4    1h53m   33.20 L  17.00 L
+    lean     FAIL     1 of 4    2h22m   29.80 L   9.00 L
+    high     FAIL     1 of 4    2h04m   37.00 L   9.80 L
+    thrifty  FAIL     0 of 4    8h51m   27.00 L  11.00 L
+
+    Setting  Fails         Outside  From         Zone     Fault
+    steady   gala            1h06m  day 1 16:34  shallow  chlorine low
+    steady   dirty filter      47m  day 1 14:16  shallow  chlorine low
+    lean     gala            1h15m  day 1 16:28  shallow  chlorine low
+    lean     dirty filter    1h00m  day 1 10:27  shallow  chlorine low
+    lean     heatwave           7m  day 1 10:32  shallow  chlorine low
+    high     as entered         9m  day 1 07:00  shallow  chlorine high
+    high     gala              45m  day 1 07:00  shallow  chlorine high
+    high     dirty filter    1h10m  day 1 07:00  shallow  chlorine high
+    thrifty  as entered      2h00m  day 1 10:06  shallow  chlorine low
+    thrifty  gala            1h38m  day 1 16:22  shallow  chlorine low
+    thrifty  dirty filter    2h16m  day 1 10:11  shallow  chlorine low
+    thrifty  heatwave        2h57m  day 1 10:01  shallow  chlorine low
+
+    No setting passes every run.
+
+    """
+
+  with_tool(() => {
+    expect run_command("stress -", source) == CommandResult { exit_code: 1, stdout }
+  })
+}
+
+test "stress needs no trials, and has no second table when nothing fails" with scenarios {
+  source = example_with("{steady}, {lean}, {lean.replace("lean", "lean twin")}", "")
+  stdout = """
+    Setting    Verdict  Passed  Outside  Chlorine     Acid
+    lean       PASS     1 of 1       0m   29.80 L   9.00 L
+    lean twin  PASS     1 of 1       0m   29.80 L   9.00 L
+    steady     PASS     1 of 1       0m   33.20 L  17.00 L
+
+    Best setting that passes every run: lean
+
+    """
+
+  with_tool(() => {
+    expect run_command("stress -", source) == CommandResult { stdout }
+  })
+}
+
+const undosed_pool = """
+  \{
+    "tested_at": "06:00",
+    "opening_hours": [\{ "from": "08:00", "to": "18:00" }],
+    "limits": \{ "chlorine": \{ "min": 1, "max": 3 }, "ph": \{ "min": 6.5, "max": 8.5 } },
+    "zones": [\{
+      "name": "pool", "volume_m3": 100, "flow_m3_per_hour": 50,
+      "water_test": \{ "chlorine": 2, "ph": 7.4, "alkalinity": 100 }
+    }],
+    "rates": \{ "degassing_per_hour": 0 },
+    "sensor": \{ "delay_minutes": 10 },
+    "chlorine_pump": \{ "litres_per_hour": 3, "strength_g_per_litre": 100 },
+    "acid_pump": \{ "litres_per_hour": 3, "strength_mol_per_litre": 2.9 },
+    "settings": [\{ "name": "idle", "chlorine": \{ "target": 0 }, "ph": \{ "target": 14 } }],
+    "trials": [
+      \{ "name": "same" },
+      \{ "name": "two days", "days": 2 },
+      \{ "name": "three days", "days": 3 },
+      \{ "name": "no sun here", "sun_percent": 500 }
+    ]
+  }
+  """
+
+test "stress fails a setting on a trial's later days" with scenarios {
+  stdout = """
+    Setting  Verdict  Passed  Outside  Chlorine    Acid
+    idle     FAIL     3 of 5   12h43m    0.00 L  0.00 L
+
+    Setting  Fails       Outside  From         Zone  Fault
+    idle     two days      1h21m  day 2 16:41  pool  chlorine low
+    idle     three days   11h22m  day 2 16:41  pool  chlorine low
+
+    No setting passes every run.
+
+    """
+
+  with_tool(() => {
+    expect run_command("stress -", undosed_pool) == CommandResult { exit_code: 1, stdout }
   })
 }

@@ -6,6 +6,7 @@ import ./recovery { Recovery }
 import ./scenario { Priority, Range, Scenario, Tuning }
 import ./schedule
 import ./simulation { Snapshot }
+import ./stress { Run, Standing }
 import ./verdict { Verdict }
 import ./water { Level, Reading }
 
@@ -51,13 +52,78 @@ pub fn ranking(plan: Scenario, outcomes: [Outcome]) -> Text {
 fn ranking_row(outcome: Outcome) -> List<Text> {
   [
     outcome.setting.name,
-    pass_or_fail(outcome.verdict),
+    pass_or_fail(outcome.verdict.passes()),
     share_in_limits(outcome.verdict),
     duration(outcome.verdict.outside_minutes),
     duration(outcome.verdict.unseen_minutes),
     volume(outcome.chlorine.litres()),
     volume(outcome.acid.litres()),
     outcome.tightest_recovery().map(recovery_text) else "never closes",
+  ]
+}
+
+pub fn stress_ranking(plan: Scenario, standings: [Standing]) -> Text {
+  claim match stress.recommended(standings) {
+    some(best) =>
+      result.ends_with("\nBest setting that passes every run: {best.as_entered.setting.name}\n")
+    none => result.ends_with("\nNo setting passes every run.\n")
+  }
+
+  advice = match stress.recommended(standings) {
+    some(best) => "Best setting that passes every run: {best.as_entered.setting.name}"
+    none => "No setting passes every run."
+  }
+
+  "{standings_table(standings)}{failures_section(plan, standings)}\n{advice}\n"
+}
+
+fn standings_table(standings: [Standing]) -> Text {
+  // The table has a row for each setting, in the same order, with its name and its verdict.
+  claim before unicode.format_table(rows) {
+    rows.size == standings.size + 1 and every index, standing in standings {
+      rows[index + 1] is [name, word, ..]
+        and name == standing.as_entered.setting.name
+        and word == if standing.passes() { "PASS" } else { "FAIL" }
+    }
+  }
+
+  var rows: List<List<Text>> = [["Setting", "Verdict", "Passed", "Outside", "Chlorine", "Acid"]]
+  rows += standings.map(standing_row)
+  unicode.format_table(rows, [:left, :left, :right, :right, :right, :right])
+}
+
+fn standing_row(standing: Standing) -> List<Text> {
+  [
+    standing.as_entered.setting.name,
+    pass_or_fail(standing.passes()),
+    "{standing.runs.size - standing.failed_runs()} of {standing.runs.size}",
+    duration(standing.outside_minutes()),
+    volume(standing.as_entered.chlorine.litres()),
+    volume(standing.as_entered.acid.litres()),
+  ]
+}
+
+// A blank line and a row for each failed run, or nothing if none failed.
+fn failures_section(plan: Scenario, standings: [Standing]) -> Text {
+  if standings.all(standing => standing.passes()) { return "" }
+  var rows: List<List<Text>> = [["Setting", "Fails", "Outside", "From", "Zone", "Fault"]]
+  for standing in standings {
+    failed = standing.runs.filter(run => not run.verdict.passes())
+    rows += failed.map(run => failure_row(plan, standing.as_entered.setting.name, run))
+  }
+
+  "\n{unicode.format_table(rows, [:left, :left, :right])}"
+}
+
+fn failure_row(plan: Scenario, setting_name: Str, run: Run) -> List<Text> {
+  breach = run.first_breach else panic("a run that fails has a breach")
+  [
+    setting_name,
+    run.name,
+    duration(run.verdict.outside_minutes),
+    schedule.describe(breach.first),
+    plan.zones[breach.zone].name,
+    breach.fault.label,
   ]
 }
 
@@ -202,8 +268,8 @@ fn overview(plan: Scenario) -> Text {
     """
 }
 
-fn pass_or_fail(judged: Verdict) -> Str {
-  if judged.passes() { "PASS" } else { "FAIL" }
+fn pass_or_fail(passes: Bool) -> Str {
+  if passes { "PASS" } else { "FAIL" }
 }
 
 // This rounds down, so that only a pass shows 100%.

@@ -8,6 +8,7 @@ import ./scenario { AcidPump, ChlorinePump, Priority, Trial, Tuning }
 import ./scenario_file
 import ./schedule { Period }
 import ./spreadsheet
+import ./stress
 import ./trials
 import ./water { Level }
 
@@ -226,4 +227,8 @@ test "any trial is refused by its place, or gives a scenario that's accepted and
   outcome = comparison.summarize(changed, plan.settings[0], snapshots)
   expect report.day(changed, outcome, snapshots).contains("\nOutside from")
     != outcome.verdict.passes()
+
+  standings = stress.standings(plan)
+  expect standings[0].runs[1].verdict == outcome.verdict
+  expect report.stress_ranking(plan, standings).contains("  Fails  ") != standings[0].passes()
 }
