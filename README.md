@@ -7,10 +7,11 @@ Steps chlorine and pH through a pool and its slow sampling line, a minute at a t
     stet build -o tmp/pool-trainer
     tmp/pool-trainer example > tmp/pool.jsonc        # a scenario to edit, with each field explained
     tmp/pool-trainer compare tmp/pool.jsonc          # rank its settings
+    tmp/pool-trainer stress tmp/pool.jsonc           # rank them by how they hold on harder days
     tmp/pool-trainer show tmp/pool.jsonc on-off      # chart one setting's day, and list its breaches
     tmp/pool-trainer csv tmp/pool.jsonc on-off       # each minute of that day, for a spreadsheet
 
-A scenario is JSON with comments, like [the example](examples/school-day.jsonc), and `-` reads one from standard input. The exit code is 1 if `compare` finds no setting that passes or `show`'s setting fails, 2 for bad input, and 3 if output was lost, or 141 if that was because its reader went away. If `--help` can't be printed, it's 101.
+A scenario is JSON with comments, like [the example](examples/school-day.jsonc), and `-` reads one from standard input. The exit code is 1 if `compare` finds no setting that passes, `stress` finds none that passes every run, or `show`'s setting fails, 2 for bad input, and 3 if output was lost, or 141 if that was because its reader went away. If `--help` can't be printed, it's 101.
 
 In the example, the sample takes 25 minutes to reach the sensor:
 
@@ -38,9 +39,45 @@ In the example, the sample takes 25 minutes to reach the sensor:
              └┬───────────┬───────────┬───────────┬───────────┬───────────┬──
               05:00       10:00       15:00       20:00       01:00       06:00
 
+## Trying harder days
+
+`compare` recommends the cheapest pass, which may sit on the edge of your limits. To ask for a margin, give the scenario a list of `trials`. Each has a `name`, and changes the scenario as entered by any of these:
+
+| Field | What it does |
+|-|-|
+| `visitors_percent` | Scales each group's count, rounding up |
+| `sun_percent` | Scales the sun's peak loss, if there's sunlight |
+| `flow_percent` | Scales every zone's flow, but not the mixing |
+| `chlorine_strength_percent` | Scales the chlorine's strength |
+| `delay_minutes` | Replaces the sensor's delay |
+| `extra_visitors`, `extra_stops` | Add groups and circulation stops, written as usual. Extra groups aren't scaled |
+| `days` | Runs for 1 (the default) to 7 days. The water, the sampling line and the controllers carry on overnight |
+
+Percentages are whole numbers from 0 to 1000. A trial is named as a setting is, but can't be called `as entered`.
+
+**Over several days, nothing tops up the water or its alkalinity.** The acid keeps wearing the alkalinity down, so by the end of a week the pH can swing more than it would in a pool that's looked after.
+
+`stress` runs every setting as entered and in each trial, and recommends one only if it passes every run. In the example, that's steady:
+
+    Setting  Verdict  Passed  Outside  Chlorine     Acid
+    steady   PASS     8 of 8       0m   33.20 L  17.00 L
+    thrifty  FAIL     0 of 8   28h53m   27.00 L  11.00 L
+    ...
+
+    Setting  Fails         Outside  From         Zone     Fault
+    thrifty  as entered      2h00m  day 1 10:06  shallow  chlorine low
+    thrifty  busy            2h16m  day 1 10:07  shallow  chlorine low
+    ...
+
+The first table's *outside* adds up all of the runs, and its litres are as entered. The second has each failed run, with its first breach. To look into one, give `show` or `csv` the option `--trial NAME`:
+
+    tmp/pool-trainer show tmp/pool.jsonc thrifty --trial busy
+
+Without that option, and in `compare`, trials change nothing.
+
 ## The model
 
-- **A run** goes from the water tests to the first opening that's at least 24 hours later.
+- **A run** goes from the water tests to the first opening that's at least 24 hours later, or in a trial, that many hours for each of its `days`.
 - **Zones** are well mixed. They swap water with their neighbours, and with the plant, where the chemicals go in. All of those currents run at once.
 - **Chlorine** is used up by swimmers' dirt, more slowly at a high pH, and is lost to sunlight and decay.
 - **pH** follows from the carbonate balance, so alkalinity resists the acid and is worn down by it. Escaping carbon dioxide raises the pH, and so does each dose of hypochlorite.

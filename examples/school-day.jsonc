@@ -98,5 +98,38 @@
       "chlorine": { "target": 1.8, "band": 3.0 },
       "ph": { "target": 7.5, "band": 0.6 }
     }
+  ],
+
+  // Harder days, which `stress` tries every setting on. May be left out.
+  // Each trial starts from the scenario above, and changes only what it names.
+  // Percentages are whole numbers from 0 to 1000, and 100 changes nothing.
+  "trials": [
+    // Scales each group's count, rounding up.
+    { "name": "busy", "visitors_percent": 110 },
+
+    // Scales the sun's peak loss.
+    { "name": "heatwave", "sun_percent": 130 },
+
+    // Scales the chlorine's strength, which fades in storage.
+    { "name": "stale stock", "chlorine_strength_percent": 85 },
+
+    // Replaces the sensor's delay.
+    { "name": "slow line", "delay_minutes": 30 },
+
+    // Scales every zone's flow, but not the mixing, and adds a second backwash.
+    {
+      "name": "dirty filter", "flow_percent": 90,
+      "extra_stops": [{ "from": "16:30", "to": "16:50" }]
+    },
+
+    // Adds groups, which visitors_percent doesn't scale.
+    {
+      "name": "party",
+      "extra_visitors": [{ "from": "16:00", "to": "17:00", "count": 40, "zone": "shallow" }]
+    },
+
+    // Runs for 1 (the default) to 7 days, and then until the next opening. Everything carries on
+    // overnight, and nothing tops up the water or its alkalinity.
+    { "name": "week", "days": 7 }
   ]
 }

@@ -45,9 +45,9 @@ pub fn example_with(settings: Str, trials: Str) -> Text {
   "{pool_and_day}\"settings\": [{settings}], \"trials\": [{trials}]}"
 }
 
-// The example's text, with these trials in place of any of its own.
+// The example's text, with these trials in place of its own.
 pub fn example_with_trials(trials: Str) -> Text {
-  "{scenario_file.example.trim_end().trim_suffix("}")}, \"trials\": [{trials}]}"
+  "{scenario_file.example.cut_text(`"trials": [`).0}\"trials\": [{trials}]}"
 }
 
 pub const ideal = Reading { chlorine: 2.0, ph: 7.4 }

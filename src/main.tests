@@ -37,6 +37,22 @@ test "compare recommends the one setting that passes, though another uses less" 
   })
 }
 
+test "one of the example's settings passes all of its trials" with scenarios {
+  with_tool(() => {
+    stressed = run_command("stress pool")
+    expect stressed.exit_code == 0
+    expect stressed.stdout.lines()[..5] == [
+      "Setting  Verdict  Passed  Outside  Chlorine     Acid",
+      "steady   PASS     8 of 8       0m   33.20 L  17.00 L",
+      "thrifty  FAIL     0 of 8   28h53m   27.00 L  11.00 L",
+      "eager    FAIL     0 of 8   60h20m   38.80 L  20.20 L",
+      "on-off   FAIL     0 of 8   76h55m   39.80 L  21.40 L",
+    ]
+
+    expect stressed.stdout.ends_with("Best setting that passes every run: steady\n")
+  })
+}
+
 test "compare exits with 1 when no setting passes" with scenarios {
   with_tool(() => {
     packed = scenario_file.example.replace(`"count": 60`, `"count": 600`)

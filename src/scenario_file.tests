@@ -50,7 +50,8 @@ test "a number just outside its range is refused" {
 }
 
 test "a pool needs some flow, and a setting" {
-  one_flowing = example.replace(`"flow_m3_per_hour": 40`, `"flow_m3_per_hour": 0`)
+  source = fixtures.example_with_trials("")
+  one_flowing = source.replace(`"flow_m3_per_hour": 40`, `"flow_m3_per_hour": 0`)
   expect parse(one_flowing.replace(`_hour": 45`, `_hour": 0.001`)) succeeds
   expect parse(one_flowing.replace(`_hour": 45`, `_hour": 0.0009`)) fails Invalid {
     path: "",

@@ -24,6 +24,9 @@ mv out pool.jsonc
 expect_exit 0 "$PROGRAM" compare pool.jsonc
 expect_text out 'Best setting that passes: steady'
 
+expect_exit 0 "$PROGRAM" stress pool.jsonc
+expect_text out 'Best setting that passes every run: steady'
+
 expect_exit 0 "$PROGRAM" csv - steady < pool.jsonc
 expect_text out '2,07:00,yes'
 
