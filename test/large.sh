@@ -1,5 +1,6 @@
 #!/bin/sh
-# Runs each command on a pool of 100 zones with 20 settings, over the longest possible run.
+# Runs each command on a pool of 100 zones with 20 settings, over the longest run as entered, and
+# over the longest in a trial.
 set -eu
 
 zones=100
@@ -14,6 +15,7 @@ ph='{"target": 7.4}'
   "opening_hours": [{"from": "07:00", "to": "21:00"}],
   "limits": {"chlorine": {"min": 1, "max": 3}, "ph": {"min": 7.2, "max": 7.6}},
   "visitors": [{"from": "09:00", "to": "15:00", "count": 300, "zone": "z1"}],
+  "trials": [{"name": "week", "days": 7, "visitors_percent": 1000}],
   "sensor": {"delay_minutes": 30},
   "chlorine_pump": {"litres_per_hour": 40, "strength_g_per_litre": 140},
   "acid_pump": {"litres_per_hour": 40, "strength_mol_per_litre": 2.9},
@@ -46,3 +48,19 @@ grep -q 'z1  *chlorine low' out
 
 "$PROGRAM" csv large.jsonc s1 > out
 test "$(wc -l < out)" -eq 2881
+
+"$PROGRAM" csv large.jsonc s1 --trial week > out
+test "$(wc -l < out)" -eq 11521
+
+code=0
+"$PROGRAM" show large.jsonc s1 --trial week > out || code=$?
+test "$code" = 1
+grep -q 'to day 9 07:00' out
+
+# A week takes four times as long, so this keeps just the settings s1 and s2.
+grep -Ev '"name": "s([3-9]|[0-9][0-9])"' large.jsonc > fewer.jsonc
+code=0
+"$PROGRAM" stress fewer.jsonc > out || code=$?
+test "$code" = 1
+test "$(grep -c 'FAIL  *0 of 2' out)" = 2
+test "$(grep -c 'z1  *chlorine low' out)" = 4
