@@ -31,6 +31,7 @@ pub fn last_minute(plan: Scenario) -> Minute {
 pub fn run(plan: Scenario, setting: Setting) -> List<Snapshot> {
   // No minute and no zone is left out.
   claim result.size == last_minute(plan) - plan.tested_at.minute + 1
+  claim result.size > plan.days * 1440
   claim every step in 0..result.size { result[step].minute == plan.tested_at.minute + step }
   claim every snapshot in result { snapshot.zones.size == plan.zones.size }
 

@@ -1,15 +1,16 @@
 // Tries each setting as entered and in every trial, and puts the settings in order.
-import ./comparison { Outcome }
+import ./comparison { Exact, Outcome }
 import ./scenario { Scenario, Setting, Trial }
 import ./simulation { Snapshot }
 import ./trials
 import ./verdict { Breach, Verdict, keeps_limits_while_open }
 
-// The rule for passing every run, in the operator's terms.
+// The rule for passing every run, in the operator's terms. The limits and the opening hours are
+// always those that were entered.
 pub spec fn holds_in_every_run(plan: Scenario, setting: Setting) -> Bool {
+  opaque
   keeps_limits_while_open(plan, simulation.run(plan, setting)) and every trial in plan.trials {
-    changed = trials.scenario_for(plan, trial)
-    keeps_limits_while_open(changed, simulation.run(changed, setting))
+    keeps_limits_while_open(plan, simulation.run(trials.scenario_for(plan, trial), setting))
   }
 }
 
@@ -26,6 +27,9 @@ fn Run.new(name: Str, plan: Scenario, snapshots: [Snapshot]) -> Run {
 }
 
 fn run_trial(plan: Scenario, setting: Setting, trial: Trial) -> Run {
+  claim result.verdict.passes()
+    == keeps_limits_while_open(plan, simulation.run(trials.scenario_for(plan, trial), setting))
+
   changed = trials.scenario_for(plan, trial)
   Run(trial.name, changed, simulation.run(changed, setting))
 }
@@ -50,6 +54,7 @@ fn try_setting(plan: Scenario, setting: Setting) -> Standing {
       and result.runs[index + 1].verdict == verdict.judge(changed, simulation.run(changed, setting))
   }
 
+  claim if result.passes() { result.as_entered.verdict.passes() }
   claim result.passes() == holds_in_every_run(plan, setting)
 
   snapshots = simulation.run(plan, setting)
@@ -98,21 +103,27 @@ pub fn standings(plan: Scenario) -> List<Standing> {
     standing.passes() == holds_in_every_run(plan, standing.as_entered.setting)
   }
 
-  ranked(plan.settings.map(setting => try_setting(plan, setting)))
+  ranking = ranked(plan.settings.map(setting => try_setting(plan, setting)))
+  prove every standing in ranking { standing.passes() == (standing.failed_runs() == 0) }
+  prove every standing in ranking {
+    if standing.passes() { standing.as_entered.verdict.passes() }
+  }
+
+  ranking
 }
 
 // Ties stay in the scenario's order, as they do in `compare`.
 fn ranked(unranked: [Standing]) -> List<Standing> {
   claim is_permutation(result, unranked)
+  claim every later in 0..result.size {
+    every earlier in 0..later { result[earlier].rank() <= result[later].rank() }
+  }
 
-  unranked.sorted_by(
-    standing => (
-      not standing.as_entered.verdict.passes(),
-      standing.failed_runs(),
-      standing.outside_minutes(),
-      standing.as_entered.rank(),
-    )
-  )
+  unranked.sorted_by(standing => standing.rank())
+}
+
+fn Standing.rank(self) -> (Bool, Int, Int, (Int, Exact, (Int, Int))) {
+  (not @as_entered.verdict.passes(), @failed_runs(), @outside_minutes(), @as_entered.rank())
 }
 
 pub fn recommended(ranking: [Standing]) -> Standing? {

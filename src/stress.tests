@@ -1,4 +1,4 @@
-import ./comparison { Exact, Usage }
+import ./comparison { Usage }
 import ./fixtures { period, still_pool, visit }
 import ./scenario { Tuning }
 import ./water

@@ -1,5 +1,6 @@
 // Changes a scenario as one of its trials says.
-import ./scenario { Amount, Percent, Scenario, Strength, Trial, Visit, Zone }
+import ./scenario { Amount, Percent, Scenario, Setting, Strength, Trial, Visit, Zone }
+import ./simulation
 
 // Why a trial's changed scenario would be refused, if it had been entered by hand.
 pub table Refusal   | reason: Str {
@@ -12,6 +13,8 @@ pub table Refusal   | reason: Str {
 
 // For a trial that the scenario itself has.
 pub fn scenario_for(plan: Scenario, trial: Trial) -> Scenario {
+  claim changes_only_what_it_names(plan, trial, result)
+
   apply(plan, trial) catch _ { panic("trials are checked as a scenario is read") }
 }
 
@@ -35,7 +38,7 @@ pub fn apply(plan: Scenario, trial: Trial) -> Scenario {
   changed
 }
 
-// Every field of a scenario is here, so a trial can't touch the limits or the opening hours.
+// This covers every field that a run reads, so a field that's added to a scenario belongs here too.
 spec fn changes_only_what_it_names(plan: Scenario, trial: Trial, changed: Scenario) -> Bool {
   changed.days == trial.days
     and changed.tested_at == plan.tested_at
@@ -99,4 +102,16 @@ fn scaled(value: Amount, percent: Percent) -> F64 {
   if percent == 100 { return value }
   (digits, exponent) = value.decimal_digits() else panic("an amount is finite")
   "{i128(digits) * percent}e{exponent - 2}".to_float() else panic("that's a finite number")
+}
+
+// A trial's run covers all of its days, and on none of them is anything dosed during any stop.
+pub proof fn no_dose_in_any_stop(plan: Scenario, trial: Trial, setting: Setting) {
+  claim if scenario_for(plan, trial) returns changed
+      and simulation.run(changed, setting) returns snapshots {
+    snapshots.size > trial.days * 1440 and every snapshot in snapshots {
+      snapshot.action.running is none or every stop in plan.circulation_stops + trial.extra_stops {
+        not stop.covers(snapshot.minute)
+      }
+    }
+  }
 }
