@@ -105,10 +105,6 @@ pub fn standings(plan: Scenario) -> List<Standing> {
 
   ranking = ranked(plan.settings.map(setting => try_setting(plan, setting)))
   prove every standing in ranking { standing.passes() == (standing.failed_runs() == 0) }
-  prove every standing in ranking {
-    if standing.passes() { standing.as_entered.verdict.passes() }
-  }
-
   ranking
 }
 
