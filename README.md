@@ -99,7 +99,7 @@ The proofs cover every command that finishes, starting from the scenario as it w
 - Only tested: which water the line draws, and how the probes' reading follows the sample that has reached them.
 
 **Passing**
-- Proved: a setting passes exactly when every zone's reading is within the limits at every minute of opening hours, whatever the sensor shows. Those readings are of the simulated pool's own water. A run skips no minute and no zone, and lasts a day and then until the next opening. The minutes *outside* and *unseen* are counted exactly.
+- Proved: a setting passes exactly when every zone's reading is within the limits at every minute of opening hours, whatever the sensor shows. Those readings are of the simulated pool's own water. A run skips no minute and no zone, and lasts a day, or its trial's days, and then until the next opening. The minutes *outside* and *unseen* are counted exactly.
 - Proved: `show` ends with the words for that verdict, and it and `compare` exit with 0 or 1 by it, unless output is lost.
 - Only tested: that the water starts as it was tested, its chemistry, its movement and the spread of a dose, and so the value of a reading, against hand calculations and a separate model with finer steps. That includes that mixing makes and loses nothing, and that the order in which zones and their mixing are listed makes no difference.
 
@@ -108,6 +108,12 @@ The proofs cover every command that finishes, starting from the scenario as it w
 - Proved: each pump is charged for just the minutes that it ran, and the litres that are compared are each pump's rate times its minutes, unrounded.
 - Only tested: looking up that rate, the litres that are printed, and that the pool gained as much; measuring each recovery; and the order of ties.
 
+**Trials**
+- Proved: `stress` shows PASS for a setting exactly when every zone's reading is within your limits throughout opening hours, as entered and on every day of every trial. It recommends the top setting if that passes, and otherwise none. It exits with 0 or 1 by that, unless output is lost.
+- Proved: it ranks every setting by a pass as entered, then failed runs, then time outside in all runs, then `compare`'s measures. So one that fails a run is never above one that passes them all.
+- Proved: each trial starts from the scenario as entered, and changes only what it names. It scales each group's count, rounding up, replaces the delay, and adds its groups and stops as they're written. No pump runs during any stop, extra ones included, on any day. With `--trial`, `show`'s verdict is for the trial of that name.
+- Only tested: the scaled sun, flows and strength, against files edited by hand; which trials are refused; that `csv` runs the named trial; the order of ties; the figures in `stress`'s first table; and all of its second.
+
 Also only tested: reading the command line and the scenario, the other exit codes, the list of breaches, the table's layout, and all else that's printed, including the charts and the CSV.
 
-Checked at run time: a scenario's ranges, names and water tests, as it's read.
+Checked at run time: a scenario's ranges, names, water tests and trials, as it's read.
