@@ -112,7 +112,7 @@ The proofs cover every command that finishes, starting from the scenario as it w
 - Proved: `stress` shows PASS for a setting exactly when every zone's reading is within your limits throughout opening hours, as entered and on every day of every trial. It recommends the top setting if that passes, and otherwise none. It exits with 0 or 1 by that, unless output is lost.
 - Proved: it ranks every setting by a pass as entered, then failed runs, then time outside in all runs, then `compare`'s measures. So one that fails a run is never above one that passes them all.
 - Proved: each trial starts from the scenario as entered, and changes only what it names. It scales each group's count, rounding up, replaces the delay, and adds its groups and stops as they're written. No pump runs during any stop, extra ones included, on any day. With `--trial`, `show`'s verdict is for the trial of that name.
-- Only tested: the scaled sun, flows and strength, against files edited by hand; which trials are refused; that `csv` runs the named trial; the order of ties; the figures in `stress`'s first table; and all of its second.
+- Only tested: the scaled sun, flows and strength, against files edited by hand; which trials are refused; that `csv` runs the named trial; adding up a setting's failed runs and its time outside; the order of ties; the figures in `stress`'s first table; and all of its second.
 
 Also only tested: reading the command line and the scenario, the other exit codes, the list of breaches, the table's layout, and all else that's printed, including the charts and the CSV.
 

@@ -63,6 +63,7 @@ fn ranking_row(outcome: Outcome) -> List<Text> {
 }
 
 pub fn stress_ranking(plan: Scenario, standings: [Standing]) -> Text {
+  claim result.starts_with(standings_table(standings))
   claim match stress.recommended(standings) {
     some(best) =>
       result.ends_with("\nBest setting that passes every run: {best.as_entered.setting.name}\n")
