@@ -1,10 +1,10 @@
 # Notes
 
 ## Open questions
-- **Should a trial be able to happen on just one of its days?** Here it can't. Extra groups and stops are written as usual, so in a week's trial a gala or a breakdown comes round every day.
+- **Should a boost make up the minutes that it loses to a circulation stop?** Here it doesn't. Rule 1 outranks "flat out", so the pump rests during the stop, and the boost still ends by the clock. One that lies wholly within a stop doses nothing.
 
 ## Rules that must always hold
-1. No chemical is dosed while the circulation is stopped. That includes a trial's extra stops, on every day.
+1. No chemical is dosed while the circulation is stopped. That includes a trial's extra stops, on every day, and a stop during a boost.
 2. The chlorine pump and the acid pump never run in the same step.
 3. A setting passes only when every zone stays within my limits throughout opening hours, whatever the sensor shows.
 4. The controllers know only what has come down the sampling line.
@@ -12,6 +12,9 @@
 6. A setting that fails is never ranked above one that passes, and is never recommended.
 7. `stress` recommends a setting only if every zone stays within my limits throughout opening hours, as entered and on every day of every trial.
 8. A trial changes only what it names, and no other run. A one-day trial answers as the file edited by hand would.
+9. A setting without boosts gives exactly the answers that it did before there were boosts.
+10. Outside its boosts, a pump runs only when its controller asks. Only the chlorine pump has boosts.
+11. The chlorine that's reported includes all that the boosts put in.
 
 ## Other rules
 - A pass covers its own run, and needs no margin. As entered, that's one day, though tests taken just after opening make it cover nearly two. Trials are how to ask for a margin or a second day.
@@ -30,8 +33,13 @@
 - The sampling line starts full of the tested water. While the circulation is stopped, the line, the sensor's reading and the controllers all freeze, and they carry on from there afterwards.
 - A pump runs at its full rate for a whole minute, or not at all. One that has to wait keeps that turn for as long as its controller wants any chemical, but builds up no backlog of turns. Its reset does keep building. A controller that wants none forgets all that its pump was owed.
 - When the pumps alternate, chlorine has the first turn. After that, the pump that ran most recently is the one that waits.
+- During a boost, both controllers keep following the sensor. If the chlorine is due anyway, the boosted minute uses up that turn, and otherwise it takes nothing from what the pump is owed. Either way, the chlorine pump has then run most recently.
+- Acid that's due during a boost counts as waiting in `show` and the CSV, and is marked "Both due" on the chart, even if the chlorine's controller wants none.
+- `show` lists a setting's boosts as written, in order, without joining those that overlap. Midnight is 00:00. An empty list is the same as none.
+- Every command refuses a file with a bad boost in any setting, and names its place, such as `settings[1].boosts[0]`.
 - Opening hours don't limit the visitors, so a group may swim while the pool is closed.
 - A scenario is refused if it has an unknown field, a repeated name, a water test that's chemically impossible, no zone with a flow of at least 0.001 m³/h, or a number far outside any real pool's.
+- A trial's extra groups and stops come round every day, so in a week's trial a gala or a breakdown happens daily.
 - A trial's percentages scale a number as it's written, in decimal, so 10% of 0.01 is exactly 0.001.
 - Every command refuses a file with a bad trial, or one whose changed scenario would be refused, and names that trial's place. Of two trials with the same name, that's the later one.
 - `as entered` isn't a trial, so `--trial "as entered"` is refused like any unknown name.
