@@ -90,6 +90,17 @@ test "the chlorine that's reported is what the pool gained" {
   }
 }
 
+test "the chlorine that's reported includes all that the boosts put in" {
+  plan = Scenario { ..still_pool(), circulation_stops: [period("09:10", "09:20")] }
+  boosts = [period("09:00", "09:25"), period("09:22", "09:30")]
+  setting = Setting { ..plan.settings[0], boosts }
+  snapshots = simulation.run(plan, setting)
+
+  // That's 20 minutes at 0.2 L, and 400 g in 400 m³.
+  expect summarize(plan, setting, snapshots).chlorine.litres() == 4.0
+  expect snapshots[snapshots.size - 1].zones.all(zone => zone.chlorine == 3.0)
+}
+
 // With no sun, swimmers or decay, only a pump can change what the pool holds. A litre of one has
 // 100 g of chlorine, and a litre of the other has 3 mol of acid.
 test "on any day, the litres that are reported of each chemical are what the pool gained" (

@@ -1,5 +1,5 @@
 // The two controllers, and the interlock between their pumps. They're given what the sensor shows,
-// and never the pool itself.
+// and never the pool itself. A boost overrides them at the interlock.
 import ./pool { Pump }
 import ./scenario { Priority, Setting, Tuning }
 import ./water { Level, Reading }
@@ -8,10 +8,22 @@ import ./water { Level, Reading }
 pub data Action { running: Pump? = none, held: Pump? = none }
 
 // A pump neither runs nor waits while the sensor shows enough of its chemical, and it does one or
-// the other whenever the sensor shows far too little.
-pub spec fn answers_the_sensor(action: Action, setting: Setting, shown: Reading) -> Bool {
-  answers(action, :chlorine, setting.chlorine, setting.chlorine.target.units - shown.chlorine.units)
-    and answers(action, :acid, setting.ph, shown.ph.units - setting.ph.target.units)
+// the other whenever the sensor shows far too little. In a boost, the chlorine pump runs
+// regardless.
+pub spec fn answers_the_sensor(
+  action: Action,
+  setting: Setting,
+  shown: Reading,
+  is_boosted: Bool,
+) -> Bool {
+  shortfall = setting.chlorine.target.units - shown.chlorine.units
+  is_chlorine_right = if is_boosted {
+    action.running == :chlorine
+  } else {
+    answers(action, :chlorine, setting.chlorine, shortfall)
+  }
+
+  is_chlorine_right and answers(action, :acid, setting.ph, shown.ph.units - setting.ph.target.units)
 }
 
 spec fn answers(action: Action, pump: Pump, tuning: Tuning, error: Int) -> Bool {
@@ -73,6 +85,11 @@ fn Controller.next_output(edit self, error: Level) -> Int {
 
 fn Controller.is_due(self) -> Bool { @owed >= full_step(@tuning) }
 
+// A boost can run a pump that isn't due, and that takes nothing from what it's owed.
+fn Controller.use_turn(edit self) {
+  if @is_due() { @owed -= full_step(@tuning) }
+}
+
 fn interlock(is_chlorine_due: Bool, is_acid_due: Bool, favored: Pump) -> Action {
   // Every pump that's due is either run or held, and no other is.
   claim is_chlorine_due == (result.running == :chlorine or result.held == :chlorine)
@@ -118,24 +135,31 @@ pub fn Controllers.new(setting: Setting) -> Controllers {
 }
 
 // Decides one step. While the circulation is stopped the sample is stale, so the controllers
-// freeze.
-pub fn Controllers.decide(edit self, shown: Reading, is_circulating: Bool) -> Action {
+// freeze, and not even a boost doses.
+pub fn Controllers.decide(
+  edit self,
+  shown: Reading,
+  is_circulating: Bool,
+  is_boosted: Bool,
+) -> Action {
   claim if not is_circulating { result == Action {} and identical(self, old self) }
   claim every setting: Setting {
     if (old self).follows(setting) {
-      @follows(setting) and (not is_circulating or answers_the_sensor(result, setting, shown))
+      @follows(setting)
+        and (not is_circulating or answers_the_sensor(result, setting, shown, is_boosted))
     }
   }
 
   if not is_circulating { return Action {} }
   @chlorine.observe(@chlorine.tuning.target - shown.chlorine)
   @acid.observe(shown.ph - @acid.tuning.target)
-  action = interlock(@chlorine.is_due(), @acid.is_due(), favored_pump(@priority, @last_run))
+  favored = if is_boosted { Pump.chlorine } else { favored_pump(@priority, @last_run) }
+  action = interlock(is_boosted or @chlorine.is_due(), @acid.is_due(), favored)
   if action.running is some(pump) {
     @last_run = pump
     match pump {
-      :chlorine => @chlorine.owed -= full_step(@chlorine.tuning)
-      :acid => @acid.owed -= full_step(@acid.tuning)
+      :chlorine => @chlorine.use_turn()
+      :acid => @acid.use_turn()
     }
   }
 

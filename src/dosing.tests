@@ -9,10 +9,16 @@ const needs_chlorine = Reading { chlorine: 1.5, ph: 7.4 }
 const needs_both = Reading { chlorine: 1.5, ph: 7.6 }
 
 // Shows the controllers one reading for some steps, and returns a letter for each step's pump.
-fn Controllers.pumping(edit self, shown: Reading, steps: Int, is_circulating: Bool = true) -> Text {
+fn Controllers.pumping(
+  edit self,
+  shown: Reading,
+  steps: Int,
+  is_circulating: Bool = true,
+  is_boosted: Bool = false,
+) -> Text {
   var letters = ""
   for _ in 0..steps {
-    letters.add(match @decide(shown, is_circulating).running {
+    letters.add(match @decide(shown, is_circulating, is_boosted).running {
       some(:chlorine) => "C"
       some(:acid) => "A"
       none => "."
@@ -93,6 +99,50 @@ test "a stop in circulation neither doses nor winds the reset up" {
   expect controllers.pumping(on_target, 3) == "..."
 }
 
+test "a boost runs the chlorine whatever the sensor shows, and the acid waits whatever the priority" {
+  var controllers = Controllers(Setting { ..on_off, priority: each(Priority.all) })
+  chlorine: Level = each(0.0, 2.0, 50.0)
+  expect controllers.decide(Reading { chlorine, ph: 7.4 }, is_circulating: true, is_boosted: true)
+    == Action { running: :chlorine }
+
+  expect controllers.decide(Reading { chlorine, ph: 7.6 }, is_circulating: true, is_boosted: true)
+    == Action { running: :chlorine, held: :acid }
+}
+
+test "a boosted minute uses up a turn that's due, and takes nothing from part of one" {
+  (boosted_steps, afterwards) = each((3, "C...C"), (4, "...C."), (6, ".C..."))
+  var controllers = with_chlorine(Tuning { target: 2.0, band: 2.0 })
+  expect controllers.pumping(needs_chlorine, boosted_steps, is_boosted: true)
+    == "C".repeat(boosted_steps)
+
+  expect controllers.pumping(needs_chlorine, 5) == afterwards
+}
+
+test "after a boost it's the acid's turn, whether or not the chlorine was due" {
+  var controllers = Controllers(on_off)
+  expect controllers.pumping(each(on_target, needs_both), 1, is_boosted: true) == "C"
+  expect controllers.pumping(needs_both, 3) == "ACA"
+}
+
+test "the acid keeps its turn through a boost, and builds up no backlog" {
+  var controllers = Controllers(Setting { ..on_off, ph: Tuning { target: 7.4, band: 0.8 } })
+  needs_acid = Reading { chlorine: 2.0, ph: 7.6 }
+  expect controllers.pumping(needs_acid, 40, is_boosted: true) == "C".repeat(40)
+  expect controllers.pumping(needs_acid, 5) == "A...A"
+}
+
+test "the reset keeps building during a boost" {
+  var controllers = with_chlorine(Tuning { target: 2.0, band: 2.0, reset_minutes: 2 })
+  expect controllers.pumping(needs_chlorine, 8, is_boosted: true) == "C".repeat(8)
+  expect controllers.pumping(on_target, 3) == "CCC"
+}
+
+test "a boost during a stop doses nothing, and doesn't count as the chlorine's turn" {
+  var controllers = Controllers(on_off)
+  expect controllers.pumping(needs_both, 3, is_circulating: false, is_boosted: true) == "..."
+  expect controllers.pumping(needs_both, 3) == "CAC"
+}
+
 // A full step of pumping, in the model. Every band times every reset of a Mode divides it.
 const full = 720_720 * 60
 
@@ -118,7 +168,14 @@ data Mode { band: Int where 0 <= it <= 16, reset_minutes: Int where 0 <= it <= 6
   where reset_minutes == 0 or band > 0
 
 type Quarters = Int where -6 <= it <= 10
-data Spell { chlorine: Quarters, ph: Quarters, steps: Int where 1 <= it <= 20, is_stopped: Bool }
+
+data Spell {
+  chlorine: Quarters,
+  ph: Quarters,
+  steps: Int where 1 <= it <= 20,
+  is_stopped: Bool,
+  is_boosted: Bool,
+}
 
 test "the controllers agree with a model in whole numbers" (
   modes: [Mode; 2],
@@ -130,14 +187,17 @@ test "the controllers agree with a model in whole numbers" (
   var controllers = Controllers(setting), letters = "", expected = ""
   for spell in spells {
     shown = Reading { chlorine: 7.0 - quarters(spell.chlorine), ph: 7.0 + quarters(spell.ph) }
-    letters += controllers.pumping(shown, spell.steps, not spell.is_stopped)
+    letters += controllers.pumping(shown, spell.steps, not spell.is_stopped, spell.is_boosted)
     for _ in 0..spell.steps {
       is_chlorine_due = not spell.is_stopped and models[0].is_due_after(spell.chlorine)
       is_acid_due = not spell.is_stopped and models[1].is_due_after(spell.ph)
       is_acids_turn =
         priority == :acid or (priority == :alternate and expected.trim_chars(".").ends_with("C"))
 
-      if is_acid_due and (is_acids_turn or not is_chlorine_due) {
+      if spell.is_boosted and not spell.is_stopped {
+        if is_chlorine_due { models[0].owed -= full }
+        expected += "C"
+      } else if is_acid_due and (is_acids_turn or not is_chlorine_due) {
         models[1].owed -= full
         expected += "A"
       } else if is_chlorine_due {

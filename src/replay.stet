@@ -26,8 +26,8 @@ pub spec fn sensor_after(plan: Scenario, snapshots: [Snapshot]) -> Sensor? {
   before.after_draw(try sample_of(try pool_after(plan, earlier), plan))
 }
 
-// The controllers get the sensor's readings, and whether the water circulates. The action is the
-// last one that they decided on.
+// The controllers get the sensor's readings, whether the water circulates, and whether it's time
+// for a boost. The action is the last one that they decided on.
 pub spec fn controllers_after(
   plan: Scenario,
   setting: Setting,
@@ -36,7 +36,7 @@ pub spec fn controllers_after(
   opaque
   last = snapshots.last() else return (Controllers(setting), Action {})
   (before, _) = try controllers_after(plan, setting, snapshots[..snapshots.size - 1])
-  decided(before, last.shown, plan.is_circulating(last.minute))
+  decided(before, last.shown, plan.is_circulating(last.minute), setting.is_boosted(last.minute))
 }
 
 // The specs reach the real code through these functions, since a spec can't edit a value. Their
@@ -58,8 +58,9 @@ fn decided(
   controllers: Controllers,
   shown: Reading,
   is_circulating: Bool,
+  is_boosted: Bool,
 ) -> (Controllers, Action)? {
   var next = copy controllers
-  action = next.decide(shown, is_circulating)
+  action = next.decide(shown, is_circulating, is_boosted)
   (next, action)
 }

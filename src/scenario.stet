@@ -72,7 +72,11 @@ pub data Setting is Json {
   chlorine: Tuning,
   ph: PhTuning,
   priority: Priority = :alternate,
+  boosts: List<Period> = [],
 }
+
+// Whether the clock calls for chlorine in the step that begins at this minute.
+pub fn Setting.is_boosted(self, minute: Int) -> Bool { @boosts.any(boost => boost.covers(minute)) }
 
 // A harder day, or several, as changes to the scenario as entered.
 pub data Trial is Json {

@@ -120,6 +120,23 @@ test "a mistake is refused, with its place" {
   expect complaint(before, after) == message
 }
 
+test "an empty list of boosts is the same as none" {
+  expect parse(example.replace(`"eager",`, `"eager", "boosts": [],`)) == parse(example)
+}
+
+test "a bad boost is refused, with its place" {
+  (boost, message) = each(
+    (`{"from": "10:25", "to": "10:75"}`, ".to: must be a time from 00:00 to 24:00"),
+    (`{"from": "24:01", "to": "10:30"}`, ".from: must be a time from 00:00 to 24:00"),
+    (`{"from": "10:25"}`, ".to: is needed"),
+    (`{"from": "10:25", "to": "10:30", "pump": "acid"}`, ".pump: isn't allowed here"),
+    (`"10:25"`, ": must be an object"),
+  )
+
+  boosts = "\"boosts\": [\{\"from\": \"09:40\", \"to\": \"09:45\"}, {boost}]"
+  expect complaint(`"eager",`, "\"eager\", {boosts},") == "settings[1].boosts[1]{message}"
+}
+
 // The complaint about the example's second trial, once some of the example has been replaced.
 fn trial_complaint(trial: Str, before: Str = "", after: Str = "") -> Text {
   source = fixtures.example_with_trials("\{\"name\": \"first\"}, \{{trial}}")

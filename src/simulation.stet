@@ -50,7 +50,7 @@ pub fn run(plan: Scenario, setting: Setting) -> List<Snapshot> {
     pool_after(plan, result[..step]) is some(pool) and result[step].zones == pool.readings()
   }
 
-  // The reading that's recorded is the sampling line's, and the controllers act on nothing else.
+  // The reading that's recorded is the sampling line's, and the controllers know no other.
   claim every step in 0..result.size {
     sensor_after(plan, result[..step + 1]) is some(sensor) and result[step].shown == sensor.shown()
   }
@@ -64,10 +64,15 @@ pub fn run(plan: Scenario, setting: Setting) -> List<Snapshot> {
   claim result[result.size - 1].action == Action {}
 
   // A pump rests when the sensor shows enough of its chemical, and is due when it shows far too
-  // little.
+  // little. In a boost, the chlorine pump runs regardless.
   claim every snapshot in result[..result.size - 1] {
     if plan.is_circulating(snapshot.minute) {
-      dosing.answers_the_sensor(snapshot.action, setting, snapshot.shown)
+      dosing.answers_the_sensor(
+        snapshot.action,
+        setting,
+        snapshot.shown,
+        setting.is_boosted(snapshot.minute),
+      )
     }
   }
 
@@ -99,7 +104,12 @@ pub fn run(plan: Scenario, setting: Setting) -> List<Snapshot> {
     invariant controllers.follows(setting)
     invariant every snapshot in snapshots {
       if snapshot.minute < end and plan.is_circulating(snapshot.minute) {
-        dosing.answers_the_sensor(snapshot.action, setting, snapshot.shown)
+        dosing.answers_the_sensor(
+          snapshot.action,
+          setting,
+          snapshot.shown,
+          setting.is_boosted(snapshot.minute),
+        )
       }
     }
 
@@ -108,7 +118,13 @@ pub fn run(plan: Scenario, setting: Setting) -> List<Snapshot> {
     // It's the circulation that drives the sampling line.
     if is_circulating { sensor.draw(pool.sample(plan)) }
     shown = sensor.shown()
-    action = if minute < end { controllers.decide(shown, is_circulating) } else { Action {} }
+    is_boosted = setting.is_boosted(minute)
+    action = if minute < end {
+      controllers.decide(shown, is_circulating, is_boosted)
+    } else {
+      Action {}
+    }
+
     snapshots.push(Snapshot { minute, zones: pool.readings(), shown, action })
     pool.step(plan, minute, action.running)
   }

@@ -114,6 +114,37 @@ test "a stop halts the pumps and the sampling line, and dosing resumes after it"
   }
 }
 
+// The chlorine's controller never asks, so only a boost can run its pump.
+fn with_boosts(boosts: [Period]) -> Scenario {
+  var plan = still_pool()
+  plan.settings[0].chlorine.target = 0
+  plan.settings[0].boosts = copy boosts
+  plan
+}
+
+fn chlorine_times(plan: Scenario) -> List<Text> {
+  first_run(plan)
+    .filter(snapshot => snapshot.action.running == :chlorine)
+    .map(snapshot => schedule.describe(snapshot.minute))
+}
+
+test "boosts come round daily, may cross midnight, and count as one where they overlap" {
+  boosts = [period("00:00", "00:02"), period("23:59", "00:01"), period("00:00", "00:02")]
+  expect chlorine_times(Scenario { ..with_boosts(boosts), days: 2 })
+    == ["day 1 23:59", "day 2 00:00", "day 2 00:01", "day 2 23:59", "day 3 00:00", "day 3 00:01"]
+}
+
+test "a boost may be under way at the tests, and has no dose in the run's last minute" {
+  plan = Scenario { ..with_boosts([period("07:59", "08:02")]), tested_at: time("08:00") }
+  expect chlorine_times(plan) == ["day 1 08:00", "day 1 08:01", "day 2 07:59"]
+}
+
+test "a stop halts a boost, which doesn't make up the minutes that it lost" {
+  var plan = with_boosts([period("11:58", "12:22"), period("15:05", "15:10")])
+  plan.circulation_stops = [period("12:00", "12:20"), period("15:00", "15:10")]
+  expect chlorine_times(plan) == ["day 1 11:58", "day 1 11:59", "day 1 12:20", "day 1 12:21"]
+}
+
 test "the largest pumps can flood the smallest pool for the longest run" {
   var plan = Scenario { ..still_pool(), days: 7 }
   plan.tested_at = time("08:01")
@@ -124,6 +155,7 @@ test "the largest pumps can flood the smallest pool for the longest run" {
   plan.settings[0].chlorine = Tuning { target: 3.0 }
   plan.settings[0].ph = Tuning { target: 7.0 }
   plan.settings[0].priority = each(Priority.all)
+  if each(false, true) { plan.settings[0].boosts = [period("20:00", "08:00")] }
   snapshots = first_run(plan)
   expect snapshots.all(snapshot => -9.0 < snapshot.zones[0].ph < 23.0)
   outcome = comparison.summarize(plan, plan.settings[0], snapshots)
