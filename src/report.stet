@@ -4,7 +4,7 @@ import ./chart
 import ./comparison { Litres, Outcome, Usage }
 import ./recovery { Recovery }
 import ./scenario { Priority, Range, Scenario, Tuning }
-import ./schedule
+import ./schedule { Period }
 import ./simulation { Snapshot }
 import ./stress { Run, Standing }
 import ./verdict { Verdict }
@@ -167,10 +167,17 @@ fn setting_section(plan: Scenario, outcome: Outcome, trial_name: Text?) -> Text 
     Setting: {setting.name}{trial_line}
     Chlorine: {tuning_text(setting.chlorine)}.
     pH: {tuning_text(setting.ph)}.
-    When both pumps are due, {priority_text(setting.priority)}.
+    When both pumps are due, {priority_text(setting.priority)}.{boosts_line(setting.boosts)}
     {overview(plan)}
 
     """
+}
+
+// A new line that lists them as they were written, or nothing if there are none.
+fn boosts_line(boosts: [Period]) -> Text {
+  if boosts.is_empty() { return "" }
+  periods = boosts.map(boost => "{boost.from} to {boost.to}")
+  "\nBoosts: {periods.join(", ")}."
 }
 
 fn tuning_text(tuning: Tuning) -> Text {

@@ -57,3 +57,19 @@ test "a day's report has the chart, and takes its extremes from opening hours al
 
 expect Priority.all.map(priority => "{priority_text(priority)}")
   == ["chlorine goes first", "acid goes first", "they take turns"]
+
+test "a day's report lists the boosts as written, in order, even if they overlap" {
+  var plan = still_pool()
+  plan.settings[0].boosts = [
+    period("22:00", "24:00"),
+    period("3:00", "3:30"),
+    period("3:10", "3:10"),
+  ]
+  snapshots = run_with(fixtures.ideal, 0, 0)
+  text = day(plan, comparison.summarize(plan, plan.settings[0], snapshots), snapshots)
+  expect text.lines()[3..6] == [
+    "When both pumps are due, they take turns.",
+    "Boosts: 22:00 to 00:00, 03:00 to 03:30, 03:10 to 03:10.",
+    "From day 1 06:00 to day 2 08:00.",
+  ]
+}
