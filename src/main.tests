@@ -416,3 +416,214 @@ test "stress fails a setting on a trial's later days" with scenarios {
     expect run_command("stress -", undosed_pool) == CommandResult { exit_code: 1, stdout }
   })
 }
+
+fn boosted(setting: Str, boosts: [(Str, Str)]) -> Text {
+  periods = boosts.map(((from, to)) => "\{\"from\": \"{from}\", \"to\": \"{to}\"}")
+  "{setting[..setting.size - 1]}, \"boosts\": [{periods.join(", ")}]}"
+}
+
+const lessons: List<(Str, Str)> = [
+  ("09:40", "09:45"),
+  ("10:25", "10:30"),
+  ("13:40", "13:45"),
+  ("14:25", "14:30"),
+]
+
+const unboosted = setting_json("plain", 2.0, 3.0, 7.5)
+const school = boosted(setting_json("school", 2.0, 3.0, 7.5), lessons)
+
+test "compare ranks settings with boosts among the others" with scenarios {
+  heavy = boosted(setting_json("heavy", 2.0, 3.0, 7.5), [("09:00", "10:00")])
+  source = example_with("{unboosted}, {school}, {heavy}, {steady}", "")
+  stdout = """
+    From day 1 05:00 to day 2 07:00.
+    Limits: chlorine 1 to 3 mg/L, pH 7.2 to 7.6.
+
+    Setting  Verdict  In limits  Outside  Unseen  Chlorine     Acid  Recovery
+    school   PASS        100.0%       0m      0m   29.60 L  11.20 L  1h54m early
+    steady   PASS        100.0%       0m      0m   33.20 L  17.00 L  51m early
+    plain    FAIL         95.8%      35m     35m   29.00 L  11.20 L  1h54m early
+    heavy    FAIL         83.0%    2h23m     51m   33.60 L  11.40 L  1h54m early
+
+    In limits: the share of opening hours with every zone within the limits.
+    Unseen: the part of the time outside them when the sensor showed nothing wrong.
+    Recovery: the tightest one before any opening.
+
+    Best setting that passes: school
+
+    """
+
+  with_tool(() => {
+    expect run_command("compare -", source) == CommandResult { stdout }
+  })
+}
+
+const school_report: Str = embed "golden/school-boosts.txt"
+
+test "show charts a setting's boosts like any other dose" with scenarios {
+  with_tool(() => {
+    expect run_command("show - school", example_with("{unboosted}, {school}", ""))
+      == CommandResult { stdout: school_report }
+  })
+}
+
+test "stress applies boosts in every trial" with scenarios {
+  higher = boosted(setting_json("school, higher", 2.2, 3.0, 7.5), lessons)
+  source = example_with(
+    "{unboosted}, {school}, {higher}",
+    `{"name": "busy", "visitors_percent": 110}, {"name": "three days", "days": 3}`,
+  )
+
+  stdout = """
+    Setting         Verdict  Passed  Outside  Chlorine     Acid
+    school, higher  PASS     3 of 3       0m   31.60 L  11.40 L
+    school          FAIL     1 of 3      12m   29.60 L  11.20 L
+    plain           FAIL     0 of 3    3h22m   29.00 L  11.20 L
+
+    Setting  Fails       Outside  From         Zone     Fault
+    school   busy            11m  day 1 10:24  shallow  chlorine low
+    school   three days       1m  day 3 11:04  shallow  chlorine low
+    plain    as entered      35m  day 1 10:22  shallow  chlorine low
+    plain    busy          1h10m  day 1 10:17  shallow  chlorine low
+    plain    three days    1h37m  day 1 10:22  shallow  chlorine low
+
+    Best setting that passes every run: school, higher
+
+    """
+
+  with_tool(() => {
+    expect run_command("stress -", source) == CommandResult { stdout }
+  })
+}
+
+// A pool that never closes and can't fail, so the litres show just when each pump ran.
+fn tolerant_pool(settings: [Text], trials: Str = "") -> Text {
+  """
+    \{
+      "tested_at": "00:00",
+      "opening_hours": [\{ "from": "00:00", "to": "00:00" }],
+      "limits": \{ "chlorine": \{ "min": 0, "max": 100 }, "ph": \{ "min": 0, "max": 14 } },
+      "zones": [\{
+        "name": "pool", "volume_m3": 1000, "flow_m3_per_hour": 250,
+        "water_test": \{ "chlorine": 2, "ph": 7.4, "alkalinity": 100 }
+      }],
+      "sensor": \{ "delay_minutes": 10 },
+      "chlorine_pump": \{ "litres_per_hour": 6, "strength_g_per_litre": 10 },
+      "acid_pump": \{ "litres_per_hour": 6, "strength_mol_per_litre": 0.1 },
+      "settings": [{settings.join(", ")}],
+      "trials": [{trials}]
+    }
+    """
+}
+
+fn on_off_json(name: Str, chlorine: Int, ph: Int, priority: Str = "alternate") -> Text {
+  "\{\"name\": \"{name}\", \"chlorine\": \{\"target\": {chlorine}}, "
+    + "\"ph\": \{\"target\": {ph}}, \"priority\": \"{priority}\"}"
+}
+
+test "boosts may be empty, overlap, cross midnight or last all day" with scenarios {
+  source = tolerant_pool([
+    boosted(on_off_json("empty", 0, 14), []),
+    boosted(on_off_json("overlap", 0, 14), [("10:00", "10:30"), ("10:20", "10:45")]),
+    boosted(on_off_json("midnight", 0, 14), [("23:50", "00:10")]),
+    boosted(on_off_json("all day", 0, 14), [("06:00", "06:00")]),
+  ])
+
+  stdout = """
+    From day 1 00:00 to day 2 00:00.
+    Limits: chlorine 0 to 100 mg/L, pH 0 to 14.
+
+    Setting   Verdict  In limits  Outside  Unseen  Chlorine    Acid  Recovery
+    empty     PASS        100.0%       0m      0m    0.00 L  0.00 L  never closes
+    midnight  PASS        100.0%       0m      0m    2.00 L  0.00 L  never closes
+    overlap   PASS        100.0%       0m      0m    4.50 L  0.00 L  never closes
+    all day   PASS        100.0%       0m      0m  144.00 L  0.00 L  never closes
+
+    In limits: the share of opening hours with every zone within the limits.
+    Unseen: the part of the time outside them when the sensor showed nothing wrong.
+    Recovery: the tightest one before any opening.
+
+    Best setting that passes: empty
+
+    """
+
+  with_tool(() => {
+    expect run_command("compare -", source) == CommandResult { stdout }
+  })
+}
+
+test "a boost goes before the acid, and counts as the chlorine's turn" with scenarios {
+  source = tolerant_pool([
+    boosted(on_off_json("acid first", 0, 0, "acid"), [("10:00", "11:00")]),
+    on_off_json("turns", 50, 0),
+    boosted(on_off_json("turns, boosted", 50, 0), [("00:01", "00:02")]),
+    boosted(on_off_json("chlorine anyway", 50, 14), [("10:00", "11:00")]),
+  ])
+
+  stdout = """
+    From day 1 00:00 to day 2 00:00.
+    Limits: chlorine 0 to 100 mg/L, pH 0 to 14.
+
+    Setting          Verdict  In limits  Outside  Unseen  Chlorine      Acid  Recovery
+    acid first       PASS        100.0%       0m      0m    6.00 L  138.00 L  never closes
+    turns            PASS        100.0%       0m      0m   72.00 L   72.00 L  never closes
+    turns, boosted   PASS        100.0%       0m      0m   72.10 L   71.90 L  never closes
+    chlorine anyway  PASS        100.0%       0m      0m  144.00 L    0.00 L  never closes
+
+    In limits: the share of opening hours with every zone within the limits.
+    Unseen: the part of the time outside them when the sensor showed nothing wrong.
+    Recovery: the tightest one before any opening.
+
+    Best setting that passes: acid first
+
+    """
+
+  with_tool(() => {
+    expect run_command("compare -", source) == CommandResult { stdout }
+  })
+}
+
+const night = boosted(on_off_json("night", 0, 0, "acid"), [("22:00", "24:00"), ("3:00", "03:30")])
+const night_report: Str = embed "golden/night-boosts.txt"
+
+test "show has the boosts on each day of a trial, and the acid's wait" with scenarios {
+  source = tolerant_pool([night], `{"name": "two days", "days": 2}`)
+  with_tool(() => {
+    expect run_command("show - night --trial 'two days'", source)
+      == CommandResult { stdout: night_report }
+  })
+}
+
+test "csv has a boost's minutes as chlorine doses, except in a trial's stop" with scenarios {
+  source = tolerant_pool(
+    [night],
+    `{"name": "stop", "days": 2, "extra_stops": [{"from": "23:00", "to": "03:10"}]}`,
+  )
+
+  with_tool(() => {
+    lines = run_command("csv - night --trial stop", source).stdout.lines()
+    expect lines.size == 1 + 2 * 1440 + 1
+    expect lines[0]
+      == "day,time,open,circulating,pump,held,sensor chlorine,sensor pH,chlorine in pool,pH in pool"
+    for line in lines[1..] {
+      row = line.split(',').list()
+      expect (row[4], row[5])
+        == if row[1] >= "23:00" or row[1] < "03:10" {
+          ("", "")
+        } else if row[1] >= "22:00" or row[1] < "03:30" {
+          ("chlorine", "acid")
+        } else {
+          ("acid", "")
+        }
+    }
+  })
+}
+
+test "every command refuses a file with a bad boost" with scenarios {
+  command = each("compare -", "stress -", "show - plain", "csv - plain")
+  source = example_with("{unboosted}, {school.replace("10:30", "10:75")}", "")
+  with_tool(() => {
+    expect run_command(command, source)
+      == refusal("settings[1].boosts[1].to: must be a time from 00:00 to 24:00")
+  })
+}
