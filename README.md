@@ -39,6 +39,28 @@ In the example, the sample takes 25 minutes to reach the sensor:
              └┬───────────┬───────────┬───────────┬───────────┬───────────┬──
               05:00       10:00       15:00       20:00       01:00       06:00
 
+## Boosting by the clock
+
+You know when the schools swim long before the sensor does. To dose by the timetable, give a setting a list of `boosts`:
+
+    {
+      "name": "school",
+      "chlorine": { "target": 2.0, "band": 3.0 },
+      "ph": { "target": 7.5, "band": 0.6 },
+      "boosts": [
+        { "from": "09:40", "to": "09:45" }, { "from": "10:25", "to": "10:30" },
+        { "from": "13:40", "to": "13:45" }, { "from": "14:25", "to": "14:30" }
+      ]
+    }
+
+In the example's pool, that passes as entered on 29.60 L of chlorine, where steady needs 33.20 L. Without its boosts, it's outside the limits for 35 minutes.
+
+- During a boost the chlorine pump runs flat out, **whatever the sensor shows**, so a long one can take the water over your limit. If the acid is due, it waits, whatever the priority.
+- Like other periods, boosts come round every day and may cross midnight, and one whose two times are the same lasts all day. Those that overlap count as one.
+- **Nothing is dosed while the circulation is stopped,** even in a boost, and the lost minutes aren't made up.
+- Both controllers keep following the sensor. If the chlorine is due anyway, the boosted minute uses up that turn.
+- Boosts apply in every command and every trial, and their minutes count like any other chlorine dose. `show` lists them.
+
 ## Trying harder days
 
 `compare` recommends the cheapest pass, which may sit on the edge of your limits. To ask for a margin, give the scenario a list of `trials`. Each has a `name`, and changes the scenario as entered by any of these:

@@ -75,6 +75,11 @@
   // With a band, its pump runs flat out that far from the target, and less often when it's nearer.
   // With reset_minutes too, an error that lasts for that long counts twice, and so on.
   // When both pumps are due, priority goes to "chlorine", to "acid", or by default to "alternate".
+  //
+  // A setting may also have boosts, to dose by the timetable before the sensor notices a crowd:
+  //   "boosts": [{ "from": "09:40", "to": "09:45" }, { "from": "13:40", "to": "13:45" }]
+  // In those periods the chlorine pump runs flat out, whatever the sensor shows, and the acid
+  // waits, whatever the priority. Boosts that overlap count as one. A circulation stop halts them.
   "settings": [
     {
       "name": "on-off",

@@ -124,6 +124,13 @@ test "an empty list of boosts is the same as none" {
   expect parse(example.replace(`"eager",`, `"eager", "boosts": [],`)) == parse(example)
 }
 
+test "the boosts in the example's comments can be pasted into a setting" {
+  line = example.lines().first_where(line => line.contains(`"boosts"`)) else panic("it has some")
+  pasted = example.replace(`"eager",`, "\"eager\", {line.trim().trim_prefix("//")},")
+  expect parse(pasted).settings[1].boosts
+    == [fixtures.period("09:40", "09:45"), fixtures.period("13:40", "13:45")]
+}
+
 test "a bad boost is refused, with its place" {
   (boost, message) = each(
     (`{"from": "10:25", "to": "10:75"}`, ".to: must be a time from 00:00 to 24:00"),
