@@ -64,3 +64,17 @@ code=0
 test "$code" = 1
 test "$(grep -c 'FAIL  *0 of 2' out)" = 2
 test "$(grep -c 'z1  *chlorine low' out)" = 4
+
+# A boost for each minute of the day keeps the chlorine running for all of the week's run.
+boosts=$(seq 0 1439 | awk '{
+  printf "{\"from\": \"%d:%02d\", \"to\": \"%d:%02d\"},", $1 / 60, $1 % 60, ($1 + 1) / 60, ($1 + 1) % 60
+}')
+sed "s/\"name\": \"s1\",/& \"boosts\": [$boosts],/" fewer.jsonc > boosted.jsonc
+"$PROGRAM" csv boosted.jsonc s1 --trial week > out
+test "$(grep -c ',yes,chlorine,' out)" = 11519
+
+code=0
+"$PROGRAM" show boosted.jsonc s1 --trial week > out || code=$?
+test "$code" = 1
+grep -q '^Boosts: 00:00 to 00:01, .*, 23:59 to 00:00\.$' out
+grep -q '^chlorine  *7679.33 L  *191h59m' out
