@@ -2,6 +2,7 @@
 import ./pool { Pump }
 import ./recovery { Opening, Recovery }
 import ./scenario { Scenario, Setting }
+import ./schedule { Minute }
 import ./simulation { Snapshot }
 import ./verdict { Verdict, keeps_limits_while_open }
 
@@ -53,6 +54,33 @@ pub fn summarize(plan: Scenario, setting: Setting, snapshots: [Snapshot]) -> Out
     acid: usage_of(plan, snapshots, :acid),
     openings: recovery.openings(plan, snapshots),
   }
+}
+
+// The chlorine that's reported is never less than the boosts alone put in.
+pub proof fn boosts_are_charged(plan: Scenario, setting: Setting) {
+  claim if simulation.run(plan, setting) returns snapshots
+      and summarize(plan, setting, snapshots) returns outcome {
+    steps = snapshots[..snapshots.size - 1]
+    outcome.chlorine.run_minutes
+      >= steps.count(step => is_boost_flowing(plan, setting, step.minute))
+  }
+
+  if simulation.run(plan, setting) returns snapshots {
+    steps = snapshots[..snapshots.size - 1]
+    prove every step in steps {
+      if is_boost_flowing(plan, setting, step.minute) { step.action.running == :chlorine }
+    }
+
+    prove steps.count(step => is_boost_flowing(plan, setting, step.minute))
+      <= steps.count(step => step.action.running == :chlorine)
+    prove steps.count(step => step.action.running == :chlorine)
+      <= snapshots.count(step => step.action.running == :chlorine)
+  }
+}
+
+spec fn is_boost_flowing(plan: Scenario, setting: Setting, minute: Minute) -> Bool {
+  (any boost in setting.boosts { boost.covers(minute) })
+    and every stop in plan.circulation_stops { not stop.covers(minute) }
 }
 
 // This is none for a pool that never closes.

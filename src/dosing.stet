@@ -85,6 +85,18 @@ fn Controller.next_output(edit self, error: Level) -> Int {
 
 fn Controller.is_due(self) -> Bool { @owed >= full_step(@tuning) }
 
+// For claims, which can't edit a controller.
+fn Controller.after_observing(self, error: Level) -> Controller {
+  var next = copy self
+  next.observe(error)
+  next
+}
+
+// The pumping that a step leaves owed. Only a turn that was due, and that ran, is used up.
+spec fn Controller.owed_after(self, has_run: Bool) -> Int {
+  if has_run and @owed >= full_step(@tuning) { @owed - full_step(@tuning) } else { @owed }
+}
+
 // A boost can run a pump that isn't due, and that takes nothing from what it's owed.
 fn Controller.use_turn(edit self) {
   if @is_due() { @owed -= full_step(@tuning) }
@@ -149,6 +161,21 @@ pub fn Controllers.decide(
         and (not is_circulating or answers_the_sensor(result, setting, shown, is_boosted))
     }
   }
+
+  // A pump runs or waits exactly when its controller asks, or for the chlorine, in a boost. Either
+  // way, the controllers follow the sensor.
+  claim if is_circulating {
+    chlorine = (old @chlorine).after_observing(@chlorine.tuning.target - shown.chlorine)
+    acid = (old @acid).after_observing(shown.ph - @acid.tuning.target)
+    (result.running == :chlorine or result.held == :chlorine) == (chlorine.is_due() or is_boosted)
+      and (result.running == :acid or result.held == :acid) == acid.is_due()
+      and @chlorine.owed == chlorine.owed_after(result.running == :chlorine)
+      and @acid.owed == acid.owed_after(result.running == :acid)
+      and @chlorine.reset == chlorine.reset
+      and @acid.reset == acid.reset
+  }
+
+  claim @last_run == (result.running else old @last_run)
 
   if not is_circulating { return Action {} }
   @chlorine.observe(@chlorine.tuning.target - shown.chlorine)

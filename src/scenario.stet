@@ -76,7 +76,11 @@ pub data Setting is Json {
 }
 
 // Whether the clock calls for chlorine in the step that begins at this minute.
-pub fn Setting.is_boosted(self, minute: Int) -> Bool { @boosts.any(boost => boost.covers(minute)) }
+pub fn Setting.is_boosted(self, minute: Int) -> Bool {
+  claim result == any boost in @boosts { boost.covers(minute) }
+
+  @boosts.any(boost => boost.covers(minute))
+}
 
 // A harder day, or several, as changes to the scenario as entered.
 pub data Trial is Json {

@@ -76,6 +76,15 @@ pub fn run(plan: Scenario, setting: Setting) -> List<Snapshot> {
     }
   }
 
+  // No minute of a boost is missed while the water circulates.
+  claim every snapshot in result[..result.size - 1] {
+    every boost in setting.boosts {
+      if boost.covers(snapshot.minute) and plan.is_circulating(snapshot.minute) {
+        snapshot.action.running == :chlorine
+      }
+    }
+  }
+
   var pool = Pool(plan), controllers = Controllers(setting), snapshots = List<Snapshot>()
   var sensor = Sensor(plan.sensor, pool.sample(plan))
   end = last_minute(plan)
@@ -110,6 +119,16 @@ pub fn run(plan: Scenario, setting: Setting) -> List<Snapshot> {
           snapshot.shown,
           setting.is_boosted(snapshot.minute),
         )
+      }
+    }
+
+    invariant every snapshot in snapshots {
+      every boost in setting.boosts {
+        if snapshot.minute < end
+            and boost.covers(snapshot.minute)
+            and plan.is_circulating(snapshot.minute) {
+          snapshot.action.running == :chlorine
+        }
       }
     }
 
