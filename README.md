@@ -112,12 +112,17 @@ It leaves out stabilizer (cyanuric acid), combined chlorine, temperature, fresh 
 The proofs cover every command that finishes, starting from the scenario as it was read. They don't rule out a crash.
 
 **Dosing**
-- Proved: no pump runs while the circulation is stopped, and the two never run in the same step. The pool takes one step a minute, which draws one dose from the pump that's recorded for it, and none from the other.
-- Proved: a pump neither runs nor waits once the sensor has reached its target, or with a reset, is more than a band past it. While the water circulates, it does run or wait whenever the sensor is more than a band short, except in a run's last minute, which has no dose.
+- Proved: no pump runs while the circulation is stopped, even in a boost, and the two never run in the same step. The pool takes one step a minute, which draws one dose from the pump that's recorded for it, and none from the other.
+- Proved: apart from the chlorine pump in a boost, a pump neither runs nor waits once the sensor has reached its target, or with a reset, is more than a band past it. While the water circulates, it does run or wait whenever the sensor is more than a band short, except in a run's last minute, which has no dose.
 - Only tested: how often a pump runs between those two, against a model in whole numbers, and whose turn it is.
 
+**Boosts**
+- Proved: the chlorine pump runs in every minute of a boost while the water circulates, except in a run's last minute. Each of those minutes is charged as chlorine, and a trial leaves a setting's boosts as they are.
+- Proved: otherwise a pump runs or waits only when its controller asks. During a boost both controllers follow the sensor as usual, and acid that's due waits. A boosted minute uses up the chlorine's turn if it's due, and otherwise takes nothing from what it's owed. Either way, the chlorine pump has then run most recently.
+- Only tested: that a setting without boosts gives the answers that it did before there were any, which boosts are refused, and `show`'s list of them.
+
 **The sampling line**
-- Proved: the controllers act only on their setting, the sensor's readings and whether the water circulates. The line draws once in each minute of circulation, and a sample reaches the probes after exactly the delay.
+- Proved: the controllers act only on their setting, the sensor's readings, whether the water circulates and whether it's time for a boost. The line draws once in each minute of circulation, and a sample reaches the probes after exactly the delay.
 - Only tested: which water the line draws, and how the probes' reading follows the sample that has reached them.
 
 **Passing**
