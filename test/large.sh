@@ -67,7 +67,8 @@ test "$(grep -c 'z1  *chlorine low' out)" = 4
 
 # A boost for each minute of the day keeps the chlorine running for all of the week's run.
 boosts=$(seq 0 1439 | awk '{
-  printf "{\"from\": \"%d:%02d\", \"to\": \"%d:%02d\"},", $1 / 60, $1 % 60, ($1 + 1) / 60, ($1 + 1) % 60
+  to = $1 + 1
+  printf "{\"from\": \"%d:%02d\", \"to\": \"%d:%02d\"},", $1 / 60, $1 % 60, to / 60, to % 60
 }')
 sed "s/\"name\": \"s1\",/& \"boosts\": [$boosts],/" fewer.jsonc > boosted.jsonc
 "$PROGRAM" csv boosted.jsonc s1 --trial week > out
