@@ -1,0 +1,26 @@
+# Reviews
+
+## 2027-01-09, at 56bbb56
+**No bug found.**
+
+### What was tried
+All of it ran through the built program.
+- 400 random scenarios (2,319 runs) with boosts, stops, trials of up to a week, and periods that touch, overlap or cross midnight. A separate model, written for this review, agreed exactly on each minute's pump and wait, the sensor's delay, the verdicts, the recoveries, both rankings and `stress`'s second table. Some of the runs were also set against chemistry with finer steps (see 4 below).
+- 800 scenarios with numbers at the ends of their ranges. None crashed.
+- Bad boosts, repeated keys, unknown fields, odd names, a byte-order mark, CR LF and UTF-16. A file that's empty, cut short, doubled or behind a link. Slow pipes, the program piped into itself, and a full disk.
+- The 15 given cases, which all match.
+- Size: `compare` takes 11 s for 1,000 settings. `stress` takes 43 s for 1,000 trials, 24 s for 200 zones and 1 s for 3,000 groups.
+
+### For the owner to decide
+Each of these follows NOTES.md or README.md, so it isn't a bug, but it could mislead an operator. The worst is first. Unless it says otherwise, each starts from the example with only its setting steady.
+
+1. **`compare` can recommend a boost whose full effect it never saw.** Take the tests at 07:00, with 2.0 mg/L in every zone, and boost from 06:55 to 07:05. The run starts halfway through one boost and ends halfway through the next, so it passes and is recommended. A trial with `"days": 2` fails from day 2 07:01, for 39 minutes, with the shallow end at 3.593 against a limit of 3. Should a run with boosts cover a second day, or warn that it didn't?
+2. **Swimmers outside opening hours aren't protected, and nothing says so.** Add a trial with 120 extra visitors in the shallow end from 21:00 to 22:30. `stress` says PASS, 2 of 2, though they swim in 0.754 mg/L at 22:17, against a limit of 1. Should a group outside opening hours get a warning?
+3. **Names that look alike can point to the wrong setting.** Add the example's on-off under the name "steady ", with a trailing space. `compare` prints one steady that passes and one that fails, and then "Best setting that passes: steady". Should such names be refused?
+4. **Steps of a minute misread small, crowded water.** In 60 spas of 2 to 20 m³, the day's lowest or highest chlorine was up to 0.1 mg/L from a model with 120 steps a minute, as in a low of 2.011 for 2.106. In a 20 m³ zone with a large backlog of dirt, one reading was 0.563 for 1.002. The largest errors read low, and no false pass was seen, but a pass needs no margin. Should README.md give this accuracy?
+5. **A boost within a stop is listed as if it ran.** With a boost from 12:05 to 12:15, `show` lists it, doses nothing for it and gives no warning. This is the open question in NOTES.md.
+
+### Too small to count
+- Litres are rounded to the millilitre and then again for printing, so a minute at 0.298 L/h (0.00497 L) shows as 0.01 L. The ranking isn't affected.
+- A repeated key is refused without its place, even in a boost.
+- If `--trial` is given twice, it's accepted without a word.
