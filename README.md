@@ -109,38 +109,43 @@ It leaves out stabilizer (cyanuric acid), combined chlorine, temperature, fresh 
 
 ## What's proved, and what's tested
 
-The proofs cover every command that finishes, starting from the scenario as it was read. They don't rule out a crash.
+The proofs start from the scenario as it was read, and don't rule out a crash. These gaps apply to every rule below:
+
+- **The water itself is only tested,** against hand calculations and a separate model with finer steps. That covers its starting state, its chemistry, what visitors and sunlight do to it, and how it moves and spreads a dose. It also covers that mixing makes and loses nothing, and that the order of the zones and their mixing makes no difference. So a verdict is proved to follow from the readings, but the readings aren't proved to be right.
+- **Chemical use is proved in pump minutes, not in litres.** Looking up a pump's rate, the litres that are printed, and that the pool gained as much, are only tested.
+- **Most of what's printed is only tested.** That's every table, even its PASS and FAIL column, the charts, the list of breaches and the CSV. What's proved is the closing verdict of `show`, the setting that `compare` or `stress` recommends, and whether those three exit with 0 or 1.
+- **Reading the command line and the scenario is only tested,** as are the other exit codes. A scenario's ranges, names, water tests, boosts and trials are checked each time that it's read.
 
 **Dosing**
-- Proved: no pump runs while the circulation is stopped, even in a boost, and the two never run in the same step. The pool takes one step a minute, which draws one dose from the pump that's recorded for it, and none from the other.
-- Proved: apart from the chlorine pump in a boost, a pump neither runs nor waits once the sensor has reached its target, or with a reset, is more than a band past it. While the water circulates, it does run or wait whenever the sensor is more than a band short, except in a run's last minute, which has no dose.
-- Only tested: how often a pump runs between those two, against a model in whole numbers, and whose turn it is.
+- Proved: no pump runs while the circulation is stopped, even in a boost or a trial's extra stop, on any day.
+- Proved: the two pumps never run in the same minute. The pool gets one dose from the pump that's recorded for that minute, and none from the other.
+- Proved: once the sensor has reached a pump's target, that pump neither runs nor waits, except for the chlorine in a boost. With a reset, it may go on until the sensor is more than a band past the target.
+- Proved: when the sensor is more than a band short of the target, the pump runs or waits. The exceptions are a stop, and a run's last minute, which has no dose.
+- Only tested: how often a controller asks for its pump between those two points, which pump goes first, and that a waiting pump ever gets to run.
 
 **Boosts**
-- Proved: the chlorine pump runs in every minute of a boost while the water circulates, except in a run's last minute. Each of those minutes is charged as chlorine, and a trial leaves a setting's boosts as they are.
-- Proved: otherwise a pump runs or waits only when its controller asks. During a boost both controllers follow the sensor as usual, and acid that's due waits. A boosted minute uses up the chlorine's turn if it's due, and otherwise takes nothing from what it's owed. Either way, the chlorine pump has then run most recently.
-- Only tested: that a setting without boosts gives the answers that it did before there were any, which boosts are refused, and `show`'s list of them.
+- Proved: the chlorine pump runs in every minute of a boost, with the same two exceptions, and each of those minutes counts as chlorine used. A trial doesn't change a setting's boosts.
+- Proved: otherwise, a pump runs or waits only when its controller asks.
+- Proved: during a boost, both controllers keep following the sensor, and acid that's due waits. If the chlorine was due anyway, the boosted minute uses up that turn, and if not, it doesn't put off the next one. Either way, the chlorine counts as the pump that ran last.
+- Only tested: that a setting without boosts gives the answers that it did before there were any.
 
 **The sampling line**
-- Proved: the controllers act only on their setting, the sensor's readings, whether the water circulates and whether it's time for a boost. The line draws once in each minute of circulation, and a sample reaches the probes after exactly the delay.
-- Only tested: which water the line draws, and how the probes' reading follows the sample that has reached them.
+- Proved: the controllers act only on their setting, the sensor's readings, whether the water circulates and whether it's time for a boost.
+- Proved: the line draws one sample in each minute of circulation, and it reaches the probes after exactly the delay, not counting stops.
+- Only tested: which water the line draws, and that the sensor shows the sample at the probes. So it's only tested that the controllers get no earlier news of the water.
 
 **Passing**
-- Proved: a setting passes exactly when every zone's reading is within the limits at every minute of opening hours, whatever the sensor shows. Those readings are of the simulated pool's own water. A run skips no minute and no zone, and lasts a day, or its trial's days, and then until the next opening. The minutes *outside* and *unseen* are counted exactly.
-- Proved: `show` ends with the words for that verdict, and it and `compare` exit with 0 or 1 by it, unless output is lost.
-- Only tested: that the water starts as it was tested, its chemistry, its movement and the spread of a dose, and so the value of a reading, against hand calculations and a separate model with finer steps. That includes that mixing makes and loses nothing, and that the order in which zones and their mixing are listed makes no difference.
+- Proved: a setting passes exactly when every zone's reading is within your limits at every minute of opening hours, whatever the sensor shows. Those readings are of the simulated pool's own water. The minutes *outside* and *unseen* are counted exactly.
+- Proved: a run skips no minute and no zone. It lasts a day, or its trial's days, and then until the next opening. A pass says nothing about the days after that.
+- Proved: `show` ends with that verdict, and exits with 0 for a pass and 1 for a fail, unless output is lost.
 
 **Ranking**
-- Proved: `compare` ranks every setting by its own run: by time outside the limits, then the litres of both chemicals, then its tightest recovery. So one that fails is never above one that passes. The table gets its names and verdicts in that order. The top setting is recommended if it passes, and otherwise none is.
-- Proved: each pump is charged for just the minutes that it ran, and the litres that are compared are each pump's rate times its minutes, unrounded.
-- Only tested: looking up that rate, the litres that are printed, and that the pool gained as much; measuring each recovery; and the order of ties.
+- Proved: `compare` ranks every setting by its own run: by time outside the limits, then the litres of both chemicals, unrounded, then its tightest recovery. So one that fails is never above one that passes. Each pump is charged for just the minutes that it ran.
+- Proved: `stress` passes a setting exactly when it passes as entered and on every day of every trial. It ranks by a pass as entered, then failed runs, then time outside in all runs, then `compare`'s measures. So one that fails a run is never above one that passes them all.
+- Proved: both commands recommend the top setting and exit with 0 if it passes. Otherwise they recommend none and exit with 1. Lost output changes the exit code.
+- Only tested: measuring each recovery, adding up a setting's failed runs and its time outside, and the order of ties.
 
 **Trials**
-- Proved: `stress` shows PASS for a setting exactly when every zone's reading is within your limits throughout opening hours, as entered and on every day of every trial. It recommends the top setting if that passes, and otherwise none. It exits with 0 or 1 by that, unless output is lost.
-- Proved: it ranks every setting by a pass as entered, then failed runs, then time outside in all runs, then `compare`'s measures. So one that fails a run is never above one that passes them all.
-- Proved: each trial starts from the scenario as entered, and changes only what it names. It scales each group's count, rounding up, replaces the delay, and adds its groups and stops as they're written. No pump runs during any stop, extra ones included, on any day. With `--trial`, `show`'s verdict is for the trial of that name.
-- Only tested: the scaled sun, flows and strength, against files edited by hand; which trials are refused; that `csv` runs the named trial; adding up a setting's failed runs and its time outside; the order of ties; the figures in `stress`'s first table; and all of its second.
-
-Also only tested: reading the command line and the scenario, the other exit codes, the list of breaches, the table's layout, and all else that's printed, including the charts and the CSV.
-
-Checked at run time: a scenario's ranges, names, water tests and trials, as it's read.
+- Proved: each trial starts from the scenario as entered, and changes only what it names. It scales each group's count, rounding up, replaces the delay, and adds its groups and stops as they're written.
+- Proved: with `--trial`, `show`'s verdict is for the trial of that name.
+- Only tested: the scaled sun, flows and strength, against files edited by hand, and that `csv` runs the setting and the trial that you name.
