@@ -24,3 +24,28 @@ Each of these follows NOTES.md or README.md, so it isn't a bug, but it could mis
 - Litres are rounded to the millilitre and then again for printing, so a minute at 0.298 L/h (0.00497 L) shows as 0.01 L. The ranking isn't affected.
 - A repeated key is refused without its place, even in a boost.
 - If `--trial` is given twice, it's accepted without a word.
+
+## 2027-01-09, at d1cb1e8
+**No bug found.** This review looked where the one above didn't. That one's questions still stand.
+
+### What was tried
+All of it ran through the built program.
+- `show` against the CSV, in 600 random runs of up to a week. The extremes, the list of breaches, the pumps' table, both plots, the time axis and the strips for the pumps, stops, opening and failing all agreed.
+- 400 random scenarios, each changed in ways that shouldn't matter: the clock shifted, everything tripled in size, the lists reversed, periods written twice and groups split. No reading or dose changed. A long trial began just as its one-day version did, and that matched the file edited by hand.
+- 200 scenarios without boosts, against a build of 6e7f203, from before there were any. `compare`, `stress`, `show` and `csv` printed just the same.
+- Answers worked out separately: a boost across midnight, a day's sun, a group's dirt, two zones mixing, the probes' response, and acid dosed down to pH 2.15. All agreed to about 0.001. README.md's figures for boosts and `stress` are right too.
+- About 80 odd ways to write a number, a time, a field or a comment, and one scenario inside another. Each was read rightly or refused.
+- 28 odd names, through the command line and the CSV, such as `-10%`, `--trial`, `a,b` and Japanese. Misplaced options, closed input and output, and a file overwritten during `stress`.
+- Size: `stress` takes 31 s for 240 settings with the example's seven trials.
+
+### For the owner to decide
+The first three can each give a pass that misleads. The worst is first. Each starts from the example with only its setting steady.
+
+1. **A failing circulation pump hardly shows.** A trial with `"flow_percent": 1` passes. The whole dose still reaches the zones at once, and the sample still takes 25 minutes. In a pool of one zone, flows of 125 and 0.001 m³/h give the same CSV. This follows README.md, which leaves out the return pipe and has a trial change only what it names. But if half the flow also doubles the delay, steady fails for 1h19m, where `"flow_percent": 50` alone passes. Should README.md say to set `delay_minutes` along with the flow, and should a very low flow count as a stop?
+2. **Mixing that's written in both directions counts twice.** Set both links to 40 m³/h, and steady fails for 49 minutes. Now list each link the other way round too, as in `["middle", "shallow"]`. It passes and is recommended, since the pairs add up to 80. The example says that groups add up, but nothing says that links do. Should a repeated pair be refused?
+3. **Sunlight does nothing unless a zone has a `sun_exposure`, and there's no warning.** A trial with `"sun_percent": 1000` fails for 9h24m. Leave out the three exposures, and `stress` says PASS, 2 of 2, while `show` still charts the sun. The example does give 0 as the default. Should sunlight that reaches no zone be refused?
+4. **The ranges are looser than NOTES.md suggests.** It says that "a number far outside any real pool's" is refused. But a group of 4,000,000,000, a delay of that many minutes, and acid of 1,000 mol/L are all run. Each gave FAIL and exit 1, so none gave a false pass, but a slip looks like a bad setting. Should the ranges be tighter, or the note say less?
+
+### Too small to count
+- The sensor's dot can cover the `█` of a small breach. In 16 of the 600 runs, a plot with a breach had no `█` at all. The "Failing" strip and the list of breaches always showed it.
+- A plot always spans both limits, so a chlorine `max` of 1000, meant as no limit, flattens it to one row.
