@@ -1,7 +1,7 @@
 # Notes
 
 ## Open questions
-- **Should a boost make up the minutes that it loses to a circulation stop?** Here it doesn't. Rule 1 outranks "flat out", so the pump rests during the stop, and the boost still ends by the clock. One that lies wholly within a stop doses nothing.
+None.
 
 ## Rules that must always hold
 1. No chemical is dosed while the circulation is stopped. That includes a trial's extra stops, on every day, and a stop during a boost.
@@ -15,6 +15,7 @@
 9. A setting without boosts gives exactly the answers that it did before there were boosts.
 10. Outside its boosts, a pump runs only when its controller asks. Only the chlorine pump has boosts.
 11. The chlorine that's reported includes all that the boosts put in.
+12. A boost goes by the clock, and doesn't make up the minutes that it loses to a stop. One that lies wholly within a stop doses nothing.
 
 ## Other rules
 - A pass covers its own run, and needs no margin. As entered, that's one day, though tests taken just after opening make it cover nearly two. Trials are how to ask for a margin or a second day.
