@@ -627,3 +627,13 @@ test "every command refuses a file with a bad boost" with scenarios {
       == refusal("settings[1].boosts[1].to: must be a time from 00:00 to 24:00")
   })
 }
+
+test "every command refuses sunlight that reaches no zone" with scenarios {
+  command = each("compare -", "stress -", "show - steady", "csv - steady")
+  var source = example_with(steady, `{"name": "hot", "sun_percent": 1000}`)
+  for share in ["1.0", "0.8", "0.6"] { source = source.replace("\"sun_exposure\": {share},", "") }
+  with_tool(() => {
+    expect run_command(command, source)
+      == refusal("sunlight: reaches no zone, since none has a sun_exposure above 0")
+  })
+}
