@@ -1,8 +1,10 @@
 import format { Flat }
+import json
 import random
 import ./fixtures { period, still_pool, visit, zone_of }
 import ./plain_model
 import ./scenario { Mixing, Sunlight }
+import ./scenario_file
 import ./water { level }
 
 // The pool after this many steps from midnight.
@@ -176,6 +178,25 @@ test "sunlight takes chlorine by day, and not from the shade" {
 
   // Half a sine wave averages 2/π of its peak, which leaves 2 exp(-2/π).
   expect after(plan, 240).chlorine() == [1.058, 2.0]
+}
+
+test "sunlight is refused exactly when it has some strength, yet takes no chlorine" {
+  var dark = still_pool()
+  dark.zones.push(zone_of("corner", 50.0, 0.0))
+  for edit zone in dark.zones { zone.sun_exposure = each(0.0, 0.001, 1.0) }
+  peak_loss_per_hour = each(0.0, 0.001, 0.5)
+  sunlight = Sunlight { period: Flat(period("00:00", "00:10")), peak_loss_per_hour }
+  sunny = Scenario { ..dark, sunlight }
+
+  expect scenario_file.parse(json.encode(dark)) succeeds
+  if peak_loss_per_hour > 0.0 and after(sunny, 10).waters == after(dark, 10).waters {
+    expect scenario_file.parse(json.encode(sunny)) fails scenario_file.Invalid {
+      path: "sunlight",
+      ..,
+    }
+  } else {
+    expect scenario_file.parse(json.encode(sunny)) succeeds
+  }
 }
 
 test "sunlight that crosses midnight peaks halfway through, and is taken in the middle of a step" {
