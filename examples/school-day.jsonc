@@ -50,7 +50,8 @@
   ],
 
   // The sun peaks halfway through. A loss of 0.5 per hour halves chlorine in 83 minutes.
-  // Leave this out for an indoor pool.
+  // Leave this out for an indoor pool. A loss above 0 is refused unless some zone has a
+  // sun_exposure above 0.
   "sunlight": { "from": "06:00", "to": "20:00", "peak_loss_per_hour": 0.5 },
 
   "rates": {

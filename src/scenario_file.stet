@@ -19,6 +19,7 @@ pub fn parse(source: [u8]) -> Scenario {
   check_unique(parsed.trials.map(trial => trial.name), index => "trials[{index}]")
   check_zone_names(parsed)
   check_water_tests(parsed)
+  check_sunlight(parsed)
   check_trials(parsed)
   parsed
 }
@@ -64,6 +65,16 @@ fn check_water_tests(parsed: Scenario) {
     fail Invalid {
       path: "zones[{index}].water_test",
       reason: "the alkalinity is too low for that pH and chlorine",
+    }
+  }
+}
+
+fn check_sunlight(parsed: Scenario) {
+  sun = parsed.sunlight else return
+  if sun.peak_loss_per_hour > 0.0 and not parsed.zones.any(zone => zone.sun_exposure > 0.0) {
+    fail Invalid {
+      path: "sunlight",
+      reason: "reaches no zone, since none has a sun_exposure above 0",
     }
   }
 }

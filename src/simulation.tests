@@ -206,12 +206,17 @@ test "the pumps take no notice of water that never reaches the sampling line" {
   expect first_run(plan).map(snapshot => snapshot.action) == actions
 }
 
-// Mends the names and water tests that a generated scenario would be refused for.
+// Mends whatever a generated scenario would be refused for.
 fn made_acceptable(take plan: Scenario) -> Scenario {
   for index in 0..plan.zones.size { plan.zones[index].name = "{index}" }
   last = "{plan.zones.size - 1}"
   for edit zone in plan.zones {
     if zone.water_test.water() is none { zone.water_test.alkalinity = 1.0e6 }
+  }
+
+  has_sun = plan.sunlight is some(sun) and sun.peak_loss_per_hour > 0.0
+  if has_sun and plan.zones.all(zone => zone.sun_exposure == 0.0) {
+    plan.zones[0].sun_exposure = 1.0
   }
 
   if plan.zones.size == 1 { plan.mixing.clear() }
