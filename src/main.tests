@@ -637,3 +637,17 @@ test "every command refuses sunlight that reaches no zone" with scenarios {
       == refusal("sunlight: reaches no zone, since none has a sun_exposure above 0")
   })
 }
+
+test "every command refuses mixing that's listed both ways round" with scenarios {
+  command = each("compare -", "stress -", "show - steady", "csv - steady")
+  last_link = `["middle", "deep"], "m3_per_hour": 40 }`
+  reversed = `, { "between": ["middle", "shallow"], "m3_per_hour": 40 }`
+    + `, { "between": ["deep", "middle"], "m3_per_hour": 40 }`
+
+  once = example_with(steady, "").replace(`"m3_per_hour": 120`, `"m3_per_hour": 40`)
+  with_tool(() => {
+    expect run_command("show - steady", once).stdout.contains("outside the limits for 49m")
+    expect run_command(command, once.replace(last_link, last_link + reversed))
+      == refusal(`mixing[2]: "middle" and "shallow" are already listed, and mixing goes both ways`)
+  })
+}
