@@ -32,6 +32,7 @@
   ],
 
   // Water that neighbouring zones swap, even while the circulation is stopped. May be left out.
+  // A link works both ways, so a pair that's listed twice, in either order, is refused.
   "mixing": [
     { "between": ["shallow", "middle"], "m3_per_hour": 120 },
     { "between": ["middle", "deep"], "m3_per_hour": 120 }

@@ -18,6 +18,7 @@ pub fn parse(source: [u8]) -> Scenario {
   check_unique(parsed.settings.map(setting => setting.name), _ => "settings")
   check_unique(parsed.trials.map(trial => trial.name), index => "trials[{index}]")
   check_zone_names(parsed)
+  check_mixing(parsed)
   check_water_tests(parsed)
   check_sunlight(parsed)
   check_trials(parsed)
@@ -58,6 +59,21 @@ fn check_visited_zones(parsed: Scenario, path: Str, visitors: [Visit]) {
 
 fn check_zone_name(parsed: Scenario, path: Str, name: Str) {
   if parsed.find_zone(name) is none { fail Invalid { path, reason: "no zone is named \"{name}\"" } }
+}
+
+fn check_mixing(parsed: Scenario) {
+  var seen = Set<(Text, Text)>()
+  for index, link in parsed.mixing {
+    (a, b) = link.between
+    if seen.has((a, b)) or seen.has((b, a)) {
+      fail Invalid {
+        path: "mixing[{index}]",
+        reason: "\"{a}\" and \"{b}\" are already listed, and mixing goes both ways",
+      }
+    }
+
+    seen.add(link.between)
+  }
 }
 
 fn check_water_tests(parsed: Scenario) {

@@ -219,8 +219,8 @@ fn made_acceptable(take plan: Scenario) -> Scenario {
     plan.zones[0].sun_exposure = 1.0
   }
 
-  if plan.zones.size == 1 { plan.mixing.clear() }
-  for edit link in plan.mixing { link.between = ("0", last) }
+  plan.mixing.truncate(plan.zones.size - 1)
+  for index in 0..plan.mixing.size { plan.mixing[index].between = ("{index}", last) }
   for edit group in plan.visitors {
     if group.zone is not none { group.zone = last }
   }
