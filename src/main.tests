@@ -651,3 +651,16 @@ test "every command refuses mixing that's listed both ways round" with scenarios
       == refusal(`mixing[2]: "middle" and "shallow" are already listed, and mixing goes both ways`)
   })
 }
+
+test "every command refuses a trial at half the flow that gives no delay" with scenarios {
+  command = each("compare -", "stress -", "show - steady", "csv - steady")
+  source = example_with(
+    steady,
+    `{"name": "weak", "flow_percent": 51}, {"name": "half", "flow_percent": 50}`,
+  )
+
+  with_tool(() => {
+    expect run_command(command, source)
+      == refusal("trials[1]: needs delay_minutes to go with a flow_percent of 50 or less")
+  })
+}
