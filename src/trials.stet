@@ -15,6 +15,9 @@ pub table Refusal   | reason: Str {
 pub fn scenario_for(plan: Scenario, trial: Trial) -> Scenario {
   claim changes_only_what_it_names(plan, trial, result)
 
+  // Only the operator can say how slow the line gets, so a low flow never assumes the usual delay.
+  claim if trial.flow_percent <= 50 { trial.delay_minutes == result.sensor.delay_minutes }
+
   apply(plan, trial) catch _ { panic("trials are checked as a scenario is read") }
 }
 
