@@ -42,6 +42,7 @@ None.
 - A scenario is refused if it has an unknown field, a repeated name, a water test that's chemically impossible, no zone with a flow of at least 0.001 m³/h, or a number far outside any real pool's.
 - Every command refuses sunlight with a peak loss above 0 if no zone has a `sun_exposure` above 0, and names `sunlight`. Exposures or a trial's `sun_percent` with no sunlight are allowed, and do nothing.
 - Every command refuses a pair of zones that's listed twice in `mixing`, in either order and whatever the rates, and names the later place.
+- A trial with a `flow_percent` of 50 or less may give any `delay_minutes`, even the usual one or a shorter one. With a `flow_percent` of 0 and no delay, it's the delay that's asked for first.
 - A trial's extra groups and stops come round every day, so in a week's trial a gala or a breakdown happens daily.
 - A trial's percentages scale a number as it's written, in decimal, so 10% of 0.01 is exactly 0.001.
 - Every command refuses a file with a bad trial, or one whose changed scenario would be refused, and names that trial's place. Of two trials with the same name, that's the later one.

@@ -69,13 +69,15 @@ In the example's pool, that passes as entered on 29.60 L of chlorine, where stea
 |-|-|
 | `visitors_percent` | Scales each group's count, rounding up |
 | `sun_percent` | Scales the sun's peak loss, if there's sunlight |
-| `flow_percent` | Scales every zone's flow, but not the mixing |
+| `flow_percent` | Scales every zone's flow, but not the mixing. At 50 or less, the trial needs `delay_minutes` too |
 | `chlorine_strength_percent` | Scales the chlorine's strength |
 | `delay_minutes` | Replaces the sensor's delay |
 | `extra_visitors`, `extra_stops` | Add groups and circulation stops, written as usual. Extra groups aren't scaled |
 | `days` | Runs for 1 (the default) to 7 days. The water, the sampling line and the controllers carry on overnight |
 
 Percentages are whole numbers from 0 to 1000. A trial is named as a setting is, but can't be called `as entered`.
+
+**A low flow slows neither the sample nor the dose's way to the pool.** Only you can say how slow the line gets, so a trial with a `flow_percent` of 50 or less is refused unless it has `delay_minutes`. A circulation pump that has failed should be entered as a stop, in `extra_stops`.
 
 **Over several days, nothing tops up the water or its alkalinity.** The acid keeps wearing the alkalinity down, so by the end of a week the pH can swing more than it would in a pool that's looked after.
 

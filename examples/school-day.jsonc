@@ -124,6 +124,8 @@
     { "name": "slow line", "delay_minutes": 30 },
 
     // Scales every zone's flow, but not the mixing, and adds a second backwash.
+    // A low flow doesn't slow the sample, so a flow_percent of 50 or less is refused without
+    // delay_minutes. Enter a pump that has failed as a stop.
     {
       "name": "dirty filter", "flow_percent": 90,
       "extra_stops": [{ "from": "16:30", "to": "16:50" }]

@@ -254,7 +254,8 @@ test "an unknown trial exits with 2, and lists the trials" with scenarios {
 test "every command refuses a file with a bad trial" with scenarios {
   command = each("compare -", "stress -", "show - steady", "csv - steady --trial busy")
   source = example_with_trials(
-    `{"name": "busy", "visitors_percent": 150}, {"name": "blocked", "flow_percent": 0}`
+    `{"name": "busy", "visitors_percent": 150}, `
+      + `{"name": "blocked", "flow_percent": 0, "delay_minutes": 25}`
   )
 
   with_tool(() => {
@@ -662,5 +663,34 @@ test "every command refuses a trial at half the flow that gives no delay" with s
   with_tool(() => {
     expect run_command(command, source)
       == refusal("trials[1]: needs delay_minutes to go with a flow_percent of 50 or less")
+  })
+}
+
+test "one zone in the sun, a ring of links and a low flow with its delay all run" with scenarios {
+  trials = """
+    \{ "name": "weak", "flow_percent": 51 },
+    \{ "name": "half", "flow_percent": 50, "delay_minutes": 50 },
+    \{ "name": "half, same line", "flow_percent": 50, "delay_minutes": 25 }
+    """
+
+  last_link = `["middle", "deep"], "m3_per_hour": 120 }`
+  source = example_with(steady, trials)
+    .replace(`"sun_exposure": 0.8,`, "")
+    .replace(`"sun_exposure": 0.6`, `"sun_exposure": 0`)
+    .replace(last_link, last_link + `, { "between": ["deep", "shallow"], "m3_per_hour": 10 }`)
+
+  stdout = """
+    Setting  Verdict  Passed  Outside  Chlorine     Acid
+    steady   FAIL     3 of 4    3h41m   22.80 L  16.60 L
+
+    Setting  Fails  Outside  From         Zone     Fault
+    steady   half     3h41m  day 1 07:00  shallow  chlorine high
+
+    No setting passes every run.
+
+    """
+
+  with_tool(() => {
+    expect run_command("stress -", source) == CommandResult { exit_code: 1, stdout }
   })
 }

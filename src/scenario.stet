@@ -94,6 +94,8 @@ pub data Trial is Json {
   extra_stops: List<Period> = [],
   days: Days = 1,
 }
+  where flow_percent > 50 or delay_minutes is not none,
+    "needs delay_minutes to go with a flow_percent of 50 or less"
 
 pub data Scenario {
   tested_at: ClockTime,

@@ -182,7 +182,7 @@ test "a bad trial is refused, with its place" {
       `"extra_visitors": [{"from": "12:00", "to": "13:00", "count": 1, "zone": "spa"}]`,
       `.extra_visitors[0]: no zone is named "spa"`,
     ),
-    (`"flow_percent": 0`, ": needs a zone with some flow"),
+    (`"flow_percent": 0, "delay_minutes": 25`, ": needs a zone with some flow"),
     (
       `"chlorine_strength_percent": 0`,
       ": needs the chlorine's strength to be above 0, and at most 1000",
@@ -190,6 +190,19 @@ test "a bad trial is refused, with its place" {
   )
 
   expect trial_complaint("\"name\": \"t\", {field}") == "trials[1]{message}"
+}
+
+test "a trial needs a delay at half the flow or less, and any delay will do" {
+  percent = each(0..=100)
+  trial = "\"name\": \"t\", \"flow_percent\": {percent}"
+  expect trial_complaint(trial + each("", `, "delay_minutes": null`))
+    == if percent <= 50 {
+      "trials[1]: needs delay_minutes to go with a flow_percent of 50 or less"
+    } else {
+      "accepted"
+    }
+
+  expect percent == 0 or trial_complaint(trial + `, "delay_minutes": 0`) == "accepted"
 }
 
 test "a trial may take a number to the edge of its range, and no further" {
@@ -206,7 +219,7 @@ test "a trial may take a number to the edge of its range, and no further" {
 }
 
 test "a trial may leave just the least flow that a pool needs" {
-  source = fixtures.example_with_trials(`{"name": "t", "flow_percent": 10}`)
+  source = fixtures.example_with_trials(`{"name": "t", "flow_percent": 10, "delay_minutes": 25}`)
   one_flowing = source.replace(`"flow_m3_per_hour": 40`, `"flow_m3_per_hour": 0`)
   expect parse(one_flowing.replace(`_hour": 45`, `_hour": 0.01`)) succeeds
   expect parse(one_flowing.replace(`_hour": 45`, `_hour": 0.0099`)) fails Invalid {

@@ -28,7 +28,7 @@ test "each of a trial's fields gives the scenario that editing the file would" {
     (`"count": 50 `, `"count": 55 `),
   ])
 
-  expect changed_by(`"flow_percent": 7`) == edited_by_hand([
+  expect changed_by(`"flow_percent": 7, "delay_minutes": 25`) == edited_by_hand([
     (`"flow_m3_per_hour": 45`, `"flow_m3_per_hour": 3.15`),
     (`"flow_m3_per_hour": 40`, `"flow_m3_per_hour": 2.8`),
   ])
