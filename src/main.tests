@@ -694,3 +694,49 @@ test "one zone in the sun, a ring of links and a low flow with its delay all run
     expect run_command("stress -", source) == CommandResult { exit_code: 1, stdout }
   })
 }
+
+// A trial that adds one group in the shallow end.
+fn swim_trial(name: Str, from: Str, to: Str, count: Int) -> Text {
+  "\{\"name\": \"{name}\", \"extra_visitors\": "
+    + "[\{\"from\": \"{from}\", \"to\": \"{to}\", \"count\": {count}, \"zone\": \"shallow\"}]}"
+}
+
+const late = swim_trial("late", "21:00", "22:30", 120)
+
+test "stress warns of the trials in which people swim outside opening hours" with scenarios {
+  trials = [
+    late,
+    swim_trial("until closing", "20:30", "21:00", 10),
+    swim_trial("cancelled", "21:00", "22:30", 0),
+    swim_trial("early", "06:59", "07:30", 1),
+  ]
+
+  stdout = """
+    Setting  Verdict  Passed  Outside  Chlorine     Acid
+    steady   PASS     5 of 5       0m   33.20 L  17.00 L
+
+    Warning: people swim outside opening hours, when the water isn't judged (late, early).
+
+    Best setting that passes every run: steady
+
+    """
+
+  with_tool(() => {
+    expect run_command("stress -", example_with(steady, trials.join(", ")))
+      == CommandResult { stdout }
+  })
+}
+
+const late_report: Str = embed "golden/late-swim.txt"
+
+test "show warns of a late swim in its own run, and in no other" with scenarios {
+  source = example_with(steady, late)
+  with_tool(() => {
+    expect run_command("show - steady --trial late", source)
+      == CommandResult { stdout: late_report }
+    for command in ["show - steady", "compare -", "csv - steady --trial late"] {
+      answer = run_command(command, source)
+      expect answer.exit_code == 0 and answer.stderr == "" and not answer.stdout.contains("Warning")
+    }
+  })
+}
