@@ -12,6 +12,7 @@ import ./spreadsheet
 import ./stress
 import ./trials
 import ./verdict { keeps_limits_while_open }
+import ./warnings { swims_while_closed, warns_of_swimmers }
 
 // The rules for dosing are proved of `simulation.run`, so nothing else may step a pool.
 claim never uses pool.Pool.step except [simulation.run]
@@ -72,6 +73,7 @@ fn in_trial(plan: Scenario, trial_name: Text?) -> Scenario {
 
 fn compare(plan: Scenario) -> Output {
   claim result.text == report.ranking(plan, comparison.compare(plan))
+  claim if swims_while_closed(plan) { warns_of_swimmers(result.text) }
 
   // It's failing exactly when no setting keeps the limits.
   claim result.is_failing == every setting in plan.settings {
@@ -87,6 +89,10 @@ fn compare(plan: Scenario) -> Output {
 
 fn stress_test(plan: Scenario) -> Output {
   claim result.text == report.stress_ranking(plan, stress.standings(plan))
+  claim if swims_while_closed(plan) { warns_of_swimmers(result.text) }
+  claim every trial in plan.trials {
+    if swims_while_closed(trials.scenario_for(plan, trial)) { warns_of_swimmers(result.text) }
+  }
 
   // It's failing exactly when no setting keeps the limits in every run.
   claim result.is_failing
@@ -102,6 +108,7 @@ fn stress_test(plan: Scenario) -> Output {
 // If a trial is named, the plan is that trial's scenario.
 fn show(plan: Scenario, name: Str, trial_name: Text?) -> Output {
   claim succeeds == plan.settings.any(setting => setting.name == name)
+  claim if succeeds and swims_while_closed(plan) { warns_of_swimmers(result.text) }
 
   // The exit code and the closing words both follow the rule for passing.
   claim if succeeds {
