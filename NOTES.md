@@ -12,10 +12,12 @@ None.
 6. A setting that fails is never ranked above one that passes, and is never recommended.
 7. `stress` recommends a setting only if every zone stays within my limits throughout opening hours, as entered and on every day of every trial.
 8. A trial changes only what it names, and no other run. A one-day trial answers as the file edited by hand would.
-9. A setting without boosts gives exactly the answers that it did before there were boosts.
+9. Apart from the warnings, a setting without boosts gives exactly the answers that it did before there were boosts, in any scenario that's still accepted.
 10. Outside its boosts, a pump runs only when its controller asks. Only the chlorine pump has boosts.
 11. The chlorine that's reported includes all that the boosts put in.
 12. A boost goes by the clock, and doesn't make up the minutes that it loses to a stop. One that lies wholly within a stop doses nothing.
+13. I'm never shown a verdict on a run with swimmers outside opening hours without the warning.
+14. A warning changes nothing else that's printed, and no exit code.
 
 ## Other rules
 - A pass covers its own run, and needs no margin. As entered, that's one day, though tests taken just after opening make it cover nearly two. Trials are how to ask for a margin or a second day.
@@ -38,7 +40,7 @@ None.
 - Acid that's due during a boost counts as waiting in `show` and the CSV, and is marked "Both due" on the chart, even if the chlorine's controller wants none.
 - `show` lists a setting's boosts as written, in order, without joining those that overlap. Midnight is 00:00. An empty list is the same as none.
 - Every command refuses a file with a bad boost in any setting, and names its place, such as `settings[1].boosts[0]`.
-- Opening hours don't limit the visitors, so a group may swim while the pool is closed.
+- Opening hours don't limit the visitors, so a group may swim while the pool is closed. That's warned of, with the run as entered first and then the trials in the scenario's order. A group that leaves exactly at closing, arrives exactly at opening, or has nobody in it after scaling doesn't count. One that swims through a minute's gap between opening periods does.
 - A scenario is refused if it has an unknown field, a repeated name, a water test that's chemically impossible, no zone with a flow of at least 0.001 m³/h, or a number far outside any real pool's.
 - Every command refuses sunlight with a peak loss above 0 if no zone has a `sun_exposure` above 0, and names `sunlight`. Exposures or a trial's `sun_percent` with no sunlight are allowed, and do nothing.
 - Every command refuses a pair of zones that's listed twice in `mixing`, in either order and whatever the rates, and names the later place.

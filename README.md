@@ -99,6 +99,16 @@ The first table's *outside* adds up all of the runs, and its litres are as enter
 
 Without that option, and in `compare`, trials change nothing.
 
+## Warnings
+
+A verdict covers only opening hours, so a pass says nothing of the water that anyone swims in at other times:
+
+    Warning: people swim outside opening hours, when the water isn't judged (as entered, late).
+
+The brackets list the runs in which anyone swims for a minute or more while the pool is closed. To have that water judged, lengthen the opening hours.
+
+`compare`, `stress` and `show` print each warning that applies just before their last words, pass or fail, and it changes no verdict or exit code. `compare` covers only the run as entered, and `show` only its own setting and run. `csv` prints none.
+
 ## The model
 
 - **A run** goes from the water tests to the first opening that's at least 24 hours later, or in a trial, that many hours for each of its `days`.

@@ -740,3 +740,21 @@ test "show warns of a late swim in its own run, and in no other" with scenarios 
     }
   })
 }
+
+test "compare and show warn of a late swim as entered, pass or fail" with scenarios {
+  (command, exit_code, closing) = each(
+    ("compare -", u8(0), "Best setting that passes: steady\n"),
+    ("show - steady", u8(0), "PASS: "),
+    ("show - thrifty", u8(1), "FAIL: "),
+  )
+
+  warning = "Warning: people swim outside opening hours, when the water isn't judged (as entered)."
+  source = example_with("{steady}, {thrifty}", late)
+    .replace(`"21:00", "count": 12 `, `"21:01", "count": 12 `)
+
+  with_tool(() => {
+    answer = run_command(command, source)
+    expect answer.exit_code == exit_code and answer.stdout.count("Warning") == 1
+    expect answer.stdout.contains("\n\n{warning}\n\n{closing}")
+  })
+}

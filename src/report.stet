@@ -8,6 +8,7 @@ import ./schedule { Period }
 import ./simulation { Snapshot }
 import ./stress { Run, Standing }
 import ./verdict { Verdict }
+import ./warnings
 import ./water { Level, Reading }
 
 pub fn ranking(plan: Scenario, outcomes: [Outcome]) -> Text {
@@ -43,7 +44,7 @@ pub fn ranking(plan: Scenario, outcomes: [Outcome]) -> Text {
     In limits: the share of opening hours with every zone within the limits.
     Unseen: the part of the time outside them when the sensor showed nothing wrong.
     Recovery: the tightest one before any opening.
-
+    {as_paragraph(warnings.for_run(plan, scenario.as_entered))}
     {advice}
 
     """
@@ -75,7 +76,13 @@ pub fn stress_ranking(plan: Scenario, standings: [Standing]) -> Text {
     none => "No setting passes every run."
   }
 
-  "{standings_table(standings)}{failures_section(plan, standings)}\n{advice}\n"
+  warning_lines = as_paragraph(warnings.for_every_run(plan))
+  "{standings_table(standings)}{failures_section(plan, standings)}{warning_lines}\n{advice}\n"
+}
+
+// A blank line and these lines, or nothing if there are none.
+fn as_paragraph(lines: Str) -> Text {
+  if lines.is_empty() { "" } else { "\n{lines}" }
 }
 
 fn standings_table(standings: [Standing]) -> Text {
@@ -154,6 +161,7 @@ pub fn day(
     breaches_section(plan, snapshots),
     pumps_section(outcome),
     recovery_section(outcome),
+    warnings.for_run(plan, trial_name else scenario.as_entered),
     verdict_section(outcome.verdict),
   ]
 

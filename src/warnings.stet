@@ -1,12 +1,17 @@
 // What a verdict leaves out, which the operator is warned of whether it's a pass or a fail.
 import ./scenario { Scenario }
-import ./schedule { Minute }
+import ./schedule { Minute, minutes_per_day }
+import ./simulation { Snapshot }
+import ./trials
+import ./verdict { keeps_limits_while_open }
 
 // The rule for warning of swimmers, in the operator's terms. It covers every day of a run.
 pub spec fn swims_while_closed(plan: Scenario) -> Bool {
-  any minute: Minute {
-    is_anyone_in(plan, minute) and every hours in plan.opening_hours { not hours.covers(minute) }
-  }
+  any minute: Minute { is_anyone_in(plan, minute) and is_closed(plan, minute) }
+}
+
+spec fn is_closed(plan: Scenario, minute: Minute) -> Bool {
+  every hours in plan.opening_hours { not hours.covers(minute) }
 }
 
 spec fn is_anyone_in(plan: Scenario, minute: Minute) -> Bool {
@@ -15,4 +20,63 @@ spec fn is_anyone_in(plan: Scenario, minute: Minute) -> Bool {
 
 pub spec fn warns_of_swimmers(text: [u8]) -> Bool {
   text.contains("Warning: people swim outside opening hours, when the water isn't judged (")
+}
+
+// The lines for one run, or nothing if no warning applies.
+pub fn for_run(plan: Scenario, run_name: Text) -> Text {
+  claim if swims_while_closed(plan) { warns_of_swimmers(result) }
+
+  swimmers_line(if has_swimmers_while_closed(plan) { [run_name] } else { [] })
+}
+
+// The lines for the run as entered and every trial.
+pub fn for_every_run(plan: Scenario) -> Text {
+  claim if swims_while_closed(plan) { warns_of_swimmers(result) }
+  claim every trial in plan.trials {
+    if swims_while_closed(trials.scenario_for(plan, trial)) { warns_of_swimmers(result) }
+  }
+
+  var names: List<Text> = if has_swimmers_while_closed(plan) { [scenario.as_entered] } else { [] }
+  names += plan.trials
+    .filter(trial => has_swimmers_while_closed(trials.scenario_for(plan, trial)))
+    .map(trial => trial.name)
+
+  swimmers_line(names)
+}
+
+// This goes by `admits`, since `is_open` would excuse the minute that follows closing.
+fn has_swimmers_while_closed(plan: Scenario) -> Bool {
+  claim result == swims_while_closed(plan)
+
+  for minute in 0..minutes_per_day {
+    if not plan.admits(minute) and plan.visitor_count(minute) > 0 { return true }
+  }
+
+  // Every later day is like the first.
+  prove every minute: Minute {
+    time = minute % minutes_per_day
+    is_anyone_in(plan, minute) == is_anyone_in(plan, time)
+      and is_closed(plan, minute) == is_closed(plan, time)
+  }
+
+  false
+}
+
+fn swimmers_line(run_names: [Text]) -> Text {
+  if run_names.is_empty() { return "" }
+  listed = run_names.join(", ")
+  "Warning: people swim outside opening hours, when the water isn't judged ({listed}).\n"
+}
+
+// After a pass that needs no warning, all the water that anyone swam in was judged, and was within
+// the limits.
+pub proof fn no_swim_in_bad_water(plan: Scenario, snapshots: [Snapshot]) {
+  require not swims_while_closed(plan)
+  claim if keeps_limits_while_open(plan, snapshots) {
+    every snapshot in snapshots {
+      if is_anyone_in(plan, snapshot.minute) {
+        plan.is_open(snapshot.minute) and verdict.is_pool_within(snapshot, plan.limits)
+      }
+    }
+  }
 }
