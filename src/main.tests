@@ -544,6 +544,8 @@ test "boosts may be empty, overlap, cross midnight or last all day" with scenari
     Unseen: the part of the time outside them when the sensor showed nothing wrong.
     Recovery: the tightest one before any opening.
 
+    Warning: the run starts partway through a boost, so day 1 gets only part of it (midnight, all day).
+
     Best setting that passes: empty
 
     """
@@ -756,5 +758,95 @@ test "compare and show warn of a late swim as entered, pass or fail" with scenar
     answer = run_command(command, source)
     expect answer.exit_code == exit_code and answer.stdout.count("Warning") == 1
     expect answer.stdout.contains("\n\n{warning}\n\n{closing}")
+  })
+}
+
+// The example, with tests of 2.0 mg/L in every zone at opening.
+fn tested_at_opening(settings: [Text], trials: Str) -> Text {
+  var source = example_with(settings.join(", "), trials).replace(`"05:00"`, `"07:00"`)
+  for level in ["0.8", "0.9", "1.1"] {
+    source = source.replace("\"chlorine\": {level},", `"chlorine": 2.0,`)
+  }
+
+  source
+}
+
+const cut_short = boosted(steady, [("06:55", "07:05")])
+
+const around_the_tests: List<Text> = [
+  boosted(steady.replace("steady", "touching"), [("06:54", "07:00"), ("07:00", "07:10")]),
+  boosted(steady.replace("steady", "ends then"), [("06:58", "07:00")]),
+  boosted(steady.replace("steady", "starts then"), [("07:00", "07:02")]),
+  cut_short,
+]
+
+test "compare warns of the settings whose boost is under way at the tests" with scenarios {
+  stdout = """
+    From day 1 07:00 to day 2 07:00.
+    Limits: chlorine 1 to 3 mg/L, pH 7.2 to 7.6.
+
+    Setting      Verdict  In limits  Outside  Unseen  Chlorine     Acid  Recovery
+    starts then  PASS        100.0%       0m      0m   30.20 L  15.00 L  not needed
+    ends then    PASS        100.0%       0m      0m   30.60 L  15.00 L  not needed
+    steady       PASS        100.0%       0m      0m   31.20 L  15.00 L  not needed
+    touching     FAIL         96.7%      27m     27m   31.60 L  15.00 L  MISSED
+
+    In limits: the share of opening hours with every zone within the limits.
+    Unseen: the part of the time outside them when the sensor showed nothing wrong.
+    Recovery: the tightest one before any opening.
+
+    Warning: the run starts partway through a boost, so day 1 gets only part of it (touching, steady).
+
+    Best setting that passes: starts then
+
+    """
+
+  with_tool(() => {
+    expect run_command("compare -", tested_at_opening(around_the_tests, late))
+      == CommandResult { stdout }
+  })
+}
+
+test "show warns of its own setting's cut boost, which fails over two days" with scenarios {
+  source = tested_at_opening(around_the_tests, `{"name": "two days", "days": 2}`)
+  warning =
+    "Warning: the run starts partway through a boost, so day 1 gets only part of it (steady)."
+  with_tool(() => {
+    expect run_command("show - steady", source).stdout.contains("\n\n{warning}\n\nPASS: ")
+    expect run_command("show - steady --trial 'two days'", source).stdout
+      .contains("\n\n{warning}\n\nFAIL: some zone was outside the limits for 39m ")
+
+    for command in ["show - 'ends then'", "csv - steady"] {
+      answer = run_command(command, source)
+      expect answer.exit_code == 0 and answer.stderr == "" and not answer.stdout.contains("Warning")
+    }
+  })
+}
+
+test "stress prints both warnings once, as one paragraph" with scenarios {
+  trials = `{"name": "empty", "visitors_percent": 0}, {"name": "two days", "days": 2}`
+  source = tested_at_opening([cut_short], trials).replace(
+    `"count": 50 }`,
+    `"count": 50 }, { "from": "20:30", "to": "21:30", "count": 5, "zone": "shallow" }`,
+  )
+
+  stdout = """
+    Setting  Verdict  Passed  Outside  Chlorine     Acid
+    steady   FAIL     0 of 3      38m   31.40 L  15.00 L
+
+    Setting  Fails       Outside  From         Zone     Fault
+    steady   as entered       1m  day 2 07:00  shallow  chlorine high
+    steady   empty            1m  day 2 07:00  shallow  chlorine high
+    steady   two days        36m  day 2 07:00  shallow  chlorine high
+
+    Warning: people swim outside opening hours, when the water isn't judged (as entered, two days).
+    Warning: the run starts partway through a boost, so day 1 gets only part of it (steady).
+
+    No setting passes every run.
+
+    """
+
+  with_tool(() => {
+    expect run_command("stress -", source) == CommandResult { exit_code: 1, stdout }
   })
 }
