@@ -12,7 +12,7 @@ import ./spreadsheet
 import ./stress
 import ./trials
 import ./verdict { keeps_limits_while_open }
-import ./warnings { swims_while_closed, warns_of_swimmers }
+import ./warnings { starts_mid_boost, swims_while_closed, warns_of_boost, warns_of_swimmers }
 
 // The rules for dosing are proved of `simulation.run`, so nothing else may step a pool.
 claim never uses pool.Pool.step except [simulation.run]
@@ -74,6 +74,9 @@ fn in_trial(plan: Scenario, trial_name: Text?) -> Scenario {
 fn compare(plan: Scenario) -> Output {
   claim result.text == report.ranking(plan, comparison.compare(plan))
   claim if swims_while_closed(plan) { warns_of_swimmers(result.text) }
+  claim every setting in plan.settings {
+    if starts_mid_boost(plan, setting) { warns_of_boost(result.text) }
+  }
 
   // It's failing exactly when no setting keeps the limits.
   claim result.is_failing == every setting in plan.settings {
@@ -94,6 +97,10 @@ fn stress_test(plan: Scenario) -> Output {
     if swims_while_closed(trials.scenario_for(plan, trial)) { warns_of_swimmers(result.text) }
   }
 
+  claim every setting in plan.settings {
+    if starts_mid_boost(plan, setting) { warns_of_boost(result.text) }
+  }
+
   // It's failing exactly when no setting keeps the limits in every run.
   claim result.is_failing
     == every setting in plan.settings { not stress.holds_in_every_run(plan, setting) }
@@ -109,6 +116,9 @@ fn stress_test(plan: Scenario) -> Output {
 fn show(plan: Scenario, name: Str, trial_name: Text?) -> Output {
   claim succeeds == plan.settings.any(setting => setting.name == name)
   claim if succeeds and swims_while_closed(plan) { warns_of_swimmers(result.text) }
+  claim if succeeds and starts_mid_boost(plan, find_setting(plan, name)) {
+    warns_of_boost(result.text)
+  }
 
   // The exit code and the closing words both follow the rule for passing.
   claim if succeeds {

@@ -1,5 +1,5 @@
 // What a verdict leaves out, which the operator is warned of whether it's a pass or a fail.
-import ./scenario { Scenario }
+import ./scenario { Scenario, Setting }
 import ./schedule { Minute, minutes_per_day }
 import ./simulation { Snapshot }
 import ./trials
@@ -20,6 +20,15 @@ spec fn is_anyone_in(plan: Scenario, minute: Minute) -> Bool {
 
 pub spec fn warns_of_swimmers(text: [u8]) -> Bool {
   text.contains("Warning: people swim outside opening hours, when the water isn't judged (")
+}
+
+// Whether the setting is boosted both in the minute before the tests and in the minute after.
+pub fn starts_mid_boost(plan: Scenario, setting: Setting) -> Bool {
+  setting.is_boosted(plan.tested_at.minute - 1) and setting.is_boosted(plan.tested_at.minute)
+}
+
+pub spec fn warns_of_boost(text: [u8]) -> Bool {
+  text.contains("Warning: the run starts partway through a boost, so day 1 gets only part of it (")
 }
 
 // The lines for one run, or nothing if no warning applies.

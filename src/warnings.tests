@@ -1,7 +1,10 @@
 import format { Flat }
+import ./comparison
 import ./fixtures { period, still_pool, visit }
+import ./report
 import ./scenario { Trial, Visit }
 import ./schedule { ClockTime, Period }
+import ./stress
 
 test "a swim counts if it has someone in it for a minute while the pool is closed" {
   (from, to, count, is_warned) = each(
@@ -75,4 +78,30 @@ test "the warning lists just the runs with a swim while closed, in order" (
 
   expect for_every_run(plan).cut('(').1
     == if names.is_empty() { none } else { "{names.join(", ")}).\n" }
+}
+
+type DrawnBoosts = List<DrawnPeriod> where it.size <= 3
+
+// The controller never asks for chlorine, so the pump shows just where the boosts are.
+test "every report warns exactly when the pump runs straight through the tests' time a day later" (
+  tested_at: NearMidnight,
+  boosts: DrawnBoosts,
+) {
+  var plan = Scenario { ..still_pool(), tested_at: clock(tested_at) }
+  plan.settings[0].chlorine.target = 0
+  plan.settings[0].boosts = boosts.map(drawn => drawn.period())
+  setting = plan.settings[0]
+  snapshots = simulation.run(plan, setting)
+  is_cut = snapshots[1439..1441].all(snapshot => snapshot.action.running == :chlorine)
+
+  outcome = comparison.summarize(plan, setting, snapshots)
+  reports = [
+    report.ranking(plan, [outcome]),
+    report.stress_ranking(plan, stress.standings(plan)),
+    report.day(plan, outcome, snapshots),
+  ]
+
+  for text in reports {
+    expect text.count("only part of it (plain).") == if is_cut { 1 } else { 0 }
+  }
 }
