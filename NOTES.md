@@ -41,6 +41,7 @@ None.
 - `show` lists a setting's boosts as written, in order, without joining those that overlap. Midnight is 00:00. An empty list is the same as none.
 - Every command refuses a file with a bad boost in any setting, and names its place, such as `settings[1].boosts[0]`.
 - Opening hours don't limit the visitors, so a group may swim while the pool is closed. That's warned of, with the run as entered first and then the trials in the scenario's order. A group that leaves exactly at closing, arrives exactly at opening, or has nobody in it after scaling doesn't count. One that swims through a minute's gap between opening periods does.
+- The warning of a boost that's under way at the tests goes by the clock, so it's given even if a stop halts the boost then, and in a trial of several days. It lists the settings in the scenario's order, and comes after the warning of swimmers.
 - A scenario is refused if it has an unknown field, a repeated name, a water test that's chemically impossible, no zone with a flow of at least 0.001 m³/h, or a number far outside any real pool's.
 - Every command refuses sunlight with a peak loss above 0 if no zone has a `sun_exposure` above 0, and names `sunlight`. Exposures or a trial's `sun_percent` with no sunlight are allowed, and do nothing.
 - Every command refuses a pair of zones that's listed twice in `mixing`, in either order and whatever the rates, and names the later place.

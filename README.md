@@ -107,6 +107,12 @@ A verdict covers only opening hours, so a pass says nothing of the water that an
 
 The brackets list the runs in which anyone swims for a minute or more while the pool is closed. To have that water judged, lengthen the opening hours.
 
+A run begins at the water tests, so it misses the start of a boost that's under way then, and may end before that boost has ever run whole:
+
+    Warning: the run starts partway through a boost, so day 1 gets only part of it (steady).
+
+The brackets list the settings that are boosted both in the minute before the tests and in the minute after. So boosts that touch count as one, and an all-day boost counts. **A trial of two days is the way to check:** add `{ "name": "two days", "days": 2 }` to the `trials`, and run `stress`.
+
 `compare`, `stress` and `show` print each warning that applies just before their last words, pass or fail, and it changes no verdict or exit code. `compare` covers only the run as entered, and `show` only its own setting and run. `csv` prints none.
 
 ## The model

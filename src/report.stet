@@ -44,7 +44,7 @@ pub fn ranking(plan: Scenario, outcomes: [Outcome]) -> Text {
     In limits: the share of opening hours with every zone within the limits.
     Unseen: the part of the time outside them when the sensor showed nothing wrong.
     Recovery: the tightest one before any opening.
-    {as_paragraph(warnings.for_run(plan, scenario.as_entered))}
+    {as_paragraph(warnings.for_run(plan, scenario.as_entered, plan.settings))}
     {advice}
 
     """
@@ -161,7 +161,7 @@ pub fn day(
     breaches_section(plan, snapshots),
     pumps_section(outcome),
     recovery_section(outcome),
-    warnings.for_run(plan, trial_name else scenario.as_entered),
+    warnings.for_run(plan, trial_name else scenario.as_entered, [outcome.setting]),
     verdict_section(outcome.verdict),
   ]
 

@@ -31,18 +31,26 @@ pub spec fn warns_of_boost(text: [u8]) -> Bool {
   text.contains("Warning: the run starts partway through a boost, so day 1 gets only part of it (")
 }
 
-// The lines for one run, or nothing if no warning applies.
-pub fn for_run(plan: Scenario, run_name: Text) -> Text {
+// The lines for one run of these settings, or nothing if no warning applies.
+pub fn for_run(plan: Scenario, run_name: Text, settings: [Setting]) -> Text {
   claim if swims_while_closed(plan) { warns_of_swimmers(result) }
+  claim every setting in settings {
+    if starts_mid_boost(plan, setting) { warns_of_boost(result) }
+  }
 
-  swimmers_line(if has_swimmers_while_closed(plan) { [run_name] } else { [] })
+  names: List<Text> = if has_swimmers_while_closed(plan) { [run_name] } else { [] }
+  swimmers_line(names) + boost_line(plan, settings)
 }
 
-// The lines for the run as entered and every trial.
+// The lines for every setting, as entered and in every trial. No trial moves the tests or a boost.
 pub fn for_every_run(plan: Scenario) -> Text {
   claim if swims_while_closed(plan) { warns_of_swimmers(result) }
   claim every trial in plan.trials {
     if swims_while_closed(trials.scenario_for(plan, trial)) { warns_of_swimmers(result) }
+  }
+
+  claim every setting in plan.settings {
+    if starts_mid_boost(plan, setting) { warns_of_boost(result) }
   }
 
   var names: List<Text> = if has_swimmers_while_closed(plan) { [scenario.as_entered] } else { [] }
@@ -50,7 +58,7 @@ pub fn for_every_run(plan: Scenario) -> Text {
     .filter(trial => has_swimmers_while_closed(trials.scenario_for(plan, trial)))
     .map(trial => trial.name)
 
-  swimmers_line(names)
+  swimmers_line(names) + boost_line(plan, plan.settings)
 }
 
 // This goes by `admits`, since `is_open` would excuse the minute that follows closing.
@@ -75,6 +83,13 @@ fn swimmers_line(run_names: [Text]) -> Text {
   if run_names.is_empty() { return "" }
   listed = run_names.join(", ")
   "Warning: people swim outside opening hours, when the water isn't judged ({listed}).\n"
+}
+
+fn boost_line(plan: Scenario, settings: [Setting]) -> Text {
+  cut = settings.filter(setting => starts_mid_boost(plan, setting))
+  if cut.is_empty() { return "" }
+  listed = cut.map(setting => setting.name).join(", ")
+  "Warning: the run starts partway through a boost, so day 1 gets only part of it ({listed}).\n"
 }
 
 // After a pass that needs no warning, all the water that anyone swam in was judged, and was within
