@@ -79,3 +79,18 @@ code=0
 test "$code" = 1
 grep -q '^Boosts: 00:00 to 00:01, .*, 23:59 to 00:00\.$' out
 grep -q '^chlorine  *7679.33 L  *191h59m' out
+grep -q '^Warning: the run starts partway through a boost.*(s1)\.$' out
+
+# Every pair of zones may mix, but only once. Neighbours are linked already.
+awk -v zones="$zones" '{ print } /"mixing": \[/ {
+  for (a = 1; a <= zones; a++)
+    for (b = a + 2; b <= zones; b++)
+      printf "{\"between\": [\"z%d\", \"z%d\"], \"m3_per_hour\": 1},\n", b, a
+}' fewer.jsonc > linked.jsonc
+"$PROGRAM" csv linked.jsonc s1 > out
+
+sed 's/^\], "settings"/{"between": ["z1", "z100"], "m3_per_hour": 0}&/' linked.jsonc > twice.jsonc
+code=0
+"$PROGRAM" csv twice.jsonc s1 2> err || code=$?
+test "$code" = 2
+grep -qF 'mixing[4950]' err
