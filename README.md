@@ -131,8 +131,8 @@ The proofs start from the scenario as it was read, and don't rule out a crash. T
 
 - **The water itself is only tested,** against hand calculations and a separate model with finer steps. That covers its starting state, its chemistry, what visitors and sunlight do to it, and how it moves and spreads a dose. It also covers that mixing makes and loses nothing, and that the order of the zones and their mixing makes no difference. So a verdict is proved to follow from the readings, but the readings aren't proved to be right.
 - **Chemical use is proved in pump minutes, not in litres.** Looking up a pump's rate, the litres that are printed, and that the pool gained as much, are only tested.
-- **Most of what's printed is only tested.** That's every table, even its PASS and FAIL column, the charts, the list of breaches and the CSV. What's proved is the closing verdict of `show`, the setting that `compare` or `stress` recommends, and whether those three exit with 0 or 1.
-- **Reading the command line and the scenario is only tested,** as are the other exit codes. A scenario's ranges, names, water tests, boosts and trials are checked each time that it's read.
+- **Most of what's printed is only tested.** That's every table, even its PASS and FAIL column, the charts, the list of breaches and the CSV. What's proved is the closing verdict of `show`, the setting that `compare` or `stress` recommends, that no warning is left out, and whether those three exit with 0 or 1.
+- **Reading the command line and the scenario is only tested,** as are the other exit codes. A scenario's ranges, names, water tests, sunlight, mixing, boosts and trials are checked each time that it's read.
 
 **Dosing**
 - Proved: no pump runs while the circulation is stopped, even in a boost or a trial's extra stop, on any day.
@@ -145,7 +145,8 @@ The proofs start from the scenario as it was read, and don't rule out a crash. T
 - Proved: the chlorine pump runs in every minute of a boost, with the same two exceptions, and each of those minutes counts as chlorine used. A trial doesn't change a setting's boosts.
 - Proved: otherwise, a pump runs or waits only when its controller asks.
 - Proved: during a boost, both controllers keep following the sensor, and acid that's due waits. If the chlorine was due anyway, the boosted minute uses up that turn, and if not, it doesn't put off the next one. Either way, the chlorine counts as the pump that ran last.
-- Only tested: that a setting without boosts gives the answers that it did before there were any.
+- Proved: a stop leaves the controllers just as they were, so nothing is owed for the minutes that a boost lost to it.
+- Only tested: that apart from the warnings, a setting without boosts gives the answers that it did before there were any.
 
 **The sampling line**
 - Proved: the controllers act only on their setting, the sensor's readings, whether the water circulates and whether it's time for a boost.
@@ -157,6 +158,11 @@ The proofs start from the scenario as it was read, and don't rule out a crash. T
 - Proved: a run skips no minute and no zone. It lasts a day, or its trial's days, and then until the next opening. A pass says nothing about the days after that.
 - Proved: `show` ends with that verdict, and exits with 0 for a pass and 1 for a fail, unless output is lost.
 
+**Warnings**
+- Proved: if anyone swims while the pool is closed, in any run that `compare`, `stress` or `show` gives a verdict on, that command prints the warning of swimmers. After a pass that needs no such warning, every zone was within your limits as each minute's swim began.
+- Proved: those commands print the warning of a boost if any of their settings is boosted both in the minute before the tests and in the minute after.
+- Only tested: the names in the brackets, where the warnings come, that each is printed once and only when it applies, and that they change nothing else that's printed.
+
 **Ranking**
 - Proved: `compare` ranks every setting by its own run: by time outside the limits, then the litres of both chemicals, unrounded, then its tightest recovery. So one that fails is never above one that passes. Each pump is charged for just the minutes that it ran.
 - Proved: `stress` passes a setting exactly when it passes as entered and on every day of every trial. It ranks by a pass as entered, then failed runs, then time outside in all runs, then `compare`'s measures. So one that fails a run is never above one that passes them all.
@@ -165,5 +171,6 @@ The proofs start from the scenario as it was read, and don't rule out a crash. T
 
 **Trials**
 - Proved: each trial starts from the scenario as entered, and changes only what it names. It scales each group's count, rounding up, replaces the delay, and adds its groups and stops as they're written.
+- Proved: a trial at half the flow or less runs with the delay that it gives. That it gives one is checked each time that it's read.
 - Proved: with `--trial`, `show`'s verdict is for the trial of that name.
 - Only tested: the scaled sun, flows and strength, against files edited by hand, and that `csv` runs the setting and the trial that you name.
