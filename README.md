@@ -125,6 +125,8 @@ The brackets list the settings that are boosted both in the minute before the te
 
 It leaves out stabilizer (cyanuric acid), combined chlorine, temperature, fresh water and the time that a dose spends in the return pipe.
 
+Steps of a minute misread small, crowded water, so the chlorine in a spa can read about 0.1 mg/L low.
+
 ## What's proved, and what's tested
 
 The proofs start from the scenario as it was read, and don't rule out a crash. These gaps apply to every rule below:
