@@ -2,6 +2,7 @@
 # Runs each command on a pool of 100 zones with 20 settings, over the longest run as entered, and
 # over the longest in a trial.
 set -eu
+. "$(dirname "$0")/helpers.sh"
 
 zones=100
 settings=20
@@ -36,32 +37,24 @@ END
 } > large.jsonc
 
 # The crowd strips the first zone of chlorine under every setting.
-code=0
-"$PROGRAM" compare large.jsonc > out || code=$?
-test "$code" = 1
+expect_exit 1 "$PROGRAM" compare large.jsonc
 test "$(grep -c FAIL out)" = "$settings"
 
-code=0
-"$PROGRAM" show large.jsonc s1 > out || code=$?
-test "$code" = 1
+expect_exit 1 "$PROGRAM" show large.jsonc s1
 grep -q 'z1  *chlorine low' out
 
-"$PROGRAM" csv large.jsonc s1 > out
+expect_exit 0 "$PROGRAM" csv large.jsonc s1
 test "$(wc -l < out)" -eq 2881
 
-"$PROGRAM" csv large.jsonc s1 --trial week > out
+expect_exit 0 "$PROGRAM" csv large.jsonc s1 --trial week
 test "$(wc -l < out)" -eq 11521
 
-code=0
-"$PROGRAM" show large.jsonc s1 --trial week > out || code=$?
-test "$code" = 1
-grep -q 'to day 9 07:00' out
+expect_exit 1 "$PROGRAM" show large.jsonc s1 --trial week
+expect_text out 'to day 9 07:00'
 
 # A week takes four times as long, so this keeps just the settings s1 and s2.
 grep -Ev '"name": "s([3-9]|[0-9][0-9])"' large.jsonc > fewer.jsonc
-code=0
-"$PROGRAM" stress fewer.jsonc > out || code=$?
-test "$code" = 1
+expect_exit 1 "$PROGRAM" stress fewer.jsonc
 test "$(grep -c 'FAIL  *0 of 2' out)" = 2
 test "$(grep -c 'z1  *chlorine low' out)" = 4
 
@@ -71,12 +64,10 @@ boosts=$(seq 0 1439 | awk '{
   printf "{\"from\": \"%d:%02d\", \"to\": \"%d:%02d\"},", $1 / 60, $1 % 60, to / 60, to % 60
 }')
 sed "s/\"name\": \"s1\",/& \"boosts\": [$boosts],/" fewer.jsonc > boosted.jsonc
-"$PROGRAM" csv boosted.jsonc s1 --trial week > out
+expect_exit 0 "$PROGRAM" csv boosted.jsonc s1 --trial week
 test "$(grep -c ',yes,chlorine,' out)" = 11519
 
-code=0
-"$PROGRAM" show boosted.jsonc s1 --trial week > out || code=$?
-test "$code" = 1
+expect_exit 1 "$PROGRAM" show boosted.jsonc s1 --trial week
 grep -q '^Boosts: 00:00 to 00:01, .*, 23:59 to 00:00\.$' out
 grep -q '^chlorine  *7679.33 L  *191h59m' out
 grep -q '^Warning: the run starts partway through a boost.*(s1)\.$' out
@@ -87,10 +78,8 @@ awk -v zones="$zones" '{ print } /"mixing": \[/ {
     for (b = a + 2; b <= zones; b++)
       printf "{\"between\": [\"z%d\", \"z%d\"], \"m3_per_hour\": 1},\n", b, a
 }' fewer.jsonc > linked.jsonc
-"$PROGRAM" csv linked.jsonc s1 > out
+expect_exit 0 "$PROGRAM" csv linked.jsonc s1
 
 sed 's/^\], "settings"/{"between": ["z1", "z100"], "m3_per_hour": 0}&/' linked.jsonc > twice.jsonc
-code=0
-"$PROGRAM" csv twice.jsonc s1 2> err || code=$?
-test "$code" = 2
-grep -qF 'mixing[4950]' err
+expect_exit 2 "$PROGRAM" csv twice.jsonc s1
+expect_text err 'mixing[4950]'
