@@ -1,8 +1,8 @@
 import ./fixtures
+import ./inputs { scenario_text }
 
-// The complaint about the example, once some of its text has been replaced.
-fn complaint(before: Str, after: Str) -> Text {
-  _ = parse(example.replace(before, after)) catch e { return e.message() }
+fn complaint(source: Str) -> Text {
+  _ = parse(source) catch e { return e.message() }
   "accepted"
 }
 
@@ -15,10 +15,13 @@ test "the example is read, with its comments and defaults" {
 }
 
 test "a field that's left out has the value that the example gives for it" {
-  var bare = example.replace(`"response_minutes": 0`, "")
-  bare = bare.replace(`"chlorine_g_per_visitor_hour": 4.0,`, "")
-  bare = bare.replace(`"chlorine_decay_per_hour": 0.02,`, "")
-  bare = bare.replace(`"degassing_per_hour": 0.04`, "")
+  bare = scenario_text(edits: [
+    (`"response_minutes": 0`, ""),
+    (`"chlorine_g_per_visitor_hour": 4.0,`, ""),
+    (`"chlorine_decay_per_hour": 0.02,`, ""),
+    (`"degassing_per_hour": 0.04`, ""),
+  ])
+
   expect parse(bare) == parse(example)
 }
 
@@ -31,7 +34,7 @@ test "a number on the edge of its range is accepted" {
     (`"litres_per_hour": 12`, `"litres_per_hour": 0`),
   )
 
-  expect example.contains(before) and complaint(before, after) == "accepted"
+  expect complaint(scenario_text(edits: [(before, after)])) == "accepted"
 }
 
 test "a number just outside its range is refused" {
@@ -46,26 +49,34 @@ test "a number just outside its range is refused" {
     ("band", "1.5", "-0.001", "settings[1].chlorine", "must be 0 to 1000000"),
   )
 
-  expect complaint("\"{field}\": {before}", "\"{field}\": {after}") == "{place}.{field}: {reason}"
+  source = scenario_text(edits: [("\"{field}\": {before}", "\"{field}\": {after}")])
+  expect complaint(source) == "{place}.{field}: {reason}"
+}
+
+// The example, with this flow in its first zone and none in the others.
+fn with_one_flow(flow: Str, trials: List<Text>) -> Text {
+  scenario_text(trials: trials, edits: [
+    (`"flow_m3_per_hour": 40`, `"flow_m3_per_hour": 0`),
+    (`"flow_m3_per_hour": 45`, "\"flow_m3_per_hour\": {flow}"),
+  ])
 }
 
 test "a pool needs some flow, and a setting" {
-  source = fixtures.example_with_trials("")
-  one_flowing = source.replace(`"flow_m3_per_hour": 40`, `"flow_m3_per_hour": 0`)
-  expect parse(one_flowing.replace(`_hour": 45`, `_hour": 0.001`)) succeeds
-  expect parse(one_flowing.replace(`_hour": 45`, `_hour": 0.0009`)) fails Invalid {
+  expect parse(with_one_flow("0.001", trials: [])) succeeds
+  expect parse(with_one_flow("0.0009", trials: [])) fails Invalid {
     path: "",
     reason: "needs a zone with some flow",
   }
 
-  expect parse(example.cut_text(`"settings": [`).0 + `"settings": [] }`) fails Invalid {
+  expect parse(scenario_text(settings: [], trials: [])) fails Invalid {
     path: "",
     reason: "needs at least one setting",
   }
 }
 
 test "a name can't be blank, or act on the terminal" {
-  expect complaint(`"eager"`, each(`""`, `"  "`, `"\u001b[2J"`, `"\u009b2J"`, `"a\u202eb"`))
+  name = each(`""`, `"  "`, `"\u001b[2J"`, `"\u009b2J"`, `"a\u202eb"`)
+  expect complaint(scenario_text(edits: [(`"eager"`, name)]))
     == "settings[1].name: can't be blank, or contain control characters"
 }
 
@@ -117,16 +128,16 @@ test "a mistake is refused, with its place" {
     ),
   )
 
-  expect complaint(before, after) == message
+  expect complaint(scenario_text(edits: [(before, after)])) == message
 }
 
 test "an empty list of boosts is the same as none" {
-  expect parse(example.replace(`"eager",`, `"eager", "boosts": [],`)) == parse(example)
+  expect parse(scenario_text(edits: [(`"eager",`, `"eager", "boosts": [],`)])) == parse(example)
 }
 
 test "the boosts in the example's comments can be pasted into a setting" {
   line = example.lines().first_where(line => line.contains(`"boosts"`)) else panic("it has some")
-  pasted = example.replace(`"eager",`, "\"eager\", {line.trim().trim_prefix("//")},")
+  pasted = scenario_text(edits: [(`"eager",`, "\"eager\", {line.trim().trim_prefix("//")},")])
   expect parse(pasted).settings[1].boosts
     == [fixtures.period("09:40", "09:45"), fixtures.period("13:40", "13:45")]
 }
@@ -141,17 +152,13 @@ test "a bad boost is refused, with its place" {
   )
 
   boosts = "\"boosts\": [\{\"from\": \"09:40\", \"to\": \"09:45\"}, {boost}]"
-  expect complaint(`"eager",`, "\"eager\", {boosts},") == "settings[1].boosts[1]{message}"
+  source = scenario_text(edits: [(`"eager",`, "\"eager\", {boosts},")])
+  expect complaint(source) == "settings[1].boosts[1]{message}"
 }
 
-// The complaint about the example's second trial, once some of the example has been replaced.
-fn trial_complaint(trial: Str, before: Str = "", after: Str = "") -> Text {
-  source = fixtures.example_with_trials("\{\"name\": \"first\"}, \{{trial}}")
-  _ = parse(if before.is_empty() { source } else { source.replace(before, after) }) catch e {
-    return e.message()
-  }
-
-  "accepted"
+// The example, with a good trial and then one that has these fields.
+fn with_second_trial(fields: Str, edits: [(Str, Str)] = []) -> Text {
+  scenario_text(trials: [`{"name": "first"}`, "\{{fields}}"], edits: edits)
 }
 
 test "a trial's name follows the rules for a setting's, and can't be as entered" {
@@ -165,7 +172,7 @@ test "a trial's name follows the rules for a setting's, and can't be as entered"
     ("", "trials[1].name: is needed"),
   )
 
-  expect trial_complaint(name) == message
+  expect complaint(with_second_trial(name)) == message
 }
 
 test "a bad trial is refused, with its place" {
@@ -189,20 +196,20 @@ test "a bad trial is refused, with its place" {
     ),
   )
 
-  expect trial_complaint("\"name\": \"t\", {field}") == "trials[1]{message}"
+  expect complaint(with_second_trial("\"name\": \"t\", {field}")) == "trials[1]{message}"
 }
 
 test "a trial needs a delay at half the flow or less, and any delay will do" {
   percent = each(0..=100)
   trial = "\"name\": \"t\", \"flow_percent\": {percent}"
-  expect trial_complaint(trial + each("", `, "delay_minutes": null`))
+  expect complaint(with_second_trial(trial + each("", `, "delay_minutes": null`)))
     == if percent <= 50 {
       "trials[1]: needs delay_minutes to go with a flow_percent of 50 or less"
     } else {
       "accepted"
     }
 
-  expect percent == 0 or trial_complaint(trial + `, "delay_minutes": 0`) == "accepted"
+  expect percent == 0 or complaint(with_second_trial(trial + `, "delay_minutes": 0`)) == "accepted"
 }
 
 test "a trial may take a number to the edge of its range, and no further" {
@@ -214,15 +221,15 @@ test "a trial may take a number to the edge of its range, and no further" {
   )
 
   (trial, key) = ("\"name\": \"t\", {percent}", "\"{field}\": ")
-  expect trial_complaint(trial, key + before, key + edge) == "accepted"
-  expect trial_complaint(trial, key + before, key + beyond).starts_with("trials[1]: ")
+  expect complaint(with_second_trial(trial, [(key + before, key + edge)])) == "accepted"
+  expect complaint(with_second_trial(trial, [(key + before, key + beyond)]))
+    .starts_with("trials[1]: ")
 }
 
 test "a trial may leave just the least flow that a pool needs" {
-  source = fixtures.example_with_trials(`{"name": "t", "flow_percent": 10, "delay_minutes": 25}`)
-  one_flowing = source.replace(`"flow_m3_per_hour": 40`, `"flow_m3_per_hour": 0`)
-  expect parse(one_flowing.replace(`_hour": 45`, `_hour": 0.01`)) succeeds
-  expect parse(one_flowing.replace(`_hour": 45`, `_hour": 0.0099`)) fails Invalid {
+  trial = `{"name": "t", "flow_percent": 10, "delay_minutes": 25}`
+  expect parse(with_one_flow("0.01", trials: [trial])) succeeds
+  expect parse(with_one_flow("0.0099", trials: [trial])) fails Invalid {
     path: "trials[0]",
     reason: "needs a zone with some flow",
   }

@@ -1,20 +1,15 @@
 import ./fixtures { period, still_pool, visit }
+import ./inputs { scenario_text }
 import ./scenario_file
 
 // The example, with one trial that has these fields.
 fn changed_by(fields: Str) -> Scenario {
-  plan = scenario_file.parse(fixtures.example_with_trials("\{\"name\": \"t\", {fields}}"))
+  plan = scenario_file.parse(scenario_text(trials: ["\{\"name\": \"t\", {fields}}"]))
   scenario_for(plan, plan.trials[0])
 }
 
 fn edited_by_hand(edits: [(Str, Str)]) -> Scenario {
-  var source = fixtures.example_with_trials("")
-  for (before, after) in edits {
-    expect source.contains(before)
-    source = source.replace(before, after)
-  }
-
-  scenario_file.parse(source)
+  scenario_file.parse(scenario_text(trials: [], edits: edits))
 }
 
 test "a trial that names nothing changes nothing" (plan: Scenario) {
