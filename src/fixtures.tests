@@ -39,6 +39,13 @@ pub fn still_pool() -> Scenario {
   }
 }
 
+// The still pool, with a lesson in its shallow zone from 09:00 to 10:00.
+pub fn with_lesson(delay_minutes: u32 = 10, swimmers: u32 = 60) -> Scenario {
+  var plan = Scenario { ..still_pool(), visitors: [visit("09:00", "10:00", swimmers, "shallow")] }
+  plan.sensor.delay_minutes = delay_minutes
+  plan
+}
+
 // The example's pool and day, with these settings and trials.
 pub fn example_with(settings: Str, trials: Str) -> Text {
   pool_and_day = scenario_file.example.cut_text(`"settings": [`).0

@@ -1,6 +1,6 @@
 import json
 import ./comparison
-import ./fixtures { period, still_pool, time, visit, zone_of }
+import ./fixtures { period, still_pool, time, with_lesson, zone_of }
 import ./plain_model
 import ./pool { Pump }
 import ./report
@@ -13,12 +13,6 @@ import ./trials
 import ./water { Level }
 
 fn first_run(plan: Scenario) -> List<Snapshot> { run(plan, plan.settings[0]) }
-
-fn with_lesson(delay_minutes: u32) -> Scenario {
-  var plan = Scenario { ..still_pool(), visitors: [visit("09:00", "10:00", 60, "shallow")] }
-  plan.sensor.delay_minutes = delay_minutes
-  plan
-}
 
 fn first_dose(plan: Scenario) -> Minute {
   first_run(plan).first_where(snapshot => snapshot.action.running is not none)?.minute
@@ -183,8 +177,7 @@ test "on any day, the sensor shows the water of one line's worth of circulation 
   delay_minutes: u8,
   setting: Setting,
 ) {
-  var plan = with_lesson(delay_minutes)
-  plan.visitors[0].count = swimmers
+  var plan = with_lesson(delay_minutes, swimmers)
   plan.circulation_stops = copy stops[..]
   plan.sensor.zone = "shallow"
   var drawn = List.filled(Int(delay_minutes) + 1, fixtures.ideal)

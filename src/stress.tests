@@ -1,5 +1,5 @@
 import ./comparison { Usage }
-import ./fixtures { period, still_pool, visit }
+import ./fixtures { period, still_pool, visit, with_lesson }
 import ./scenario { Tuning }
 import ./water
 
@@ -47,12 +47,8 @@ test "a tie keeps the scenario's order" {
   expect ranked(tied) == tied
 }
 
-fn with_lesson() -> Scenario {
-  Scenario { ..still_pool(), visitors: [visit("09:00", "10:00", 30, "shallow")] }
-}
-
 test "with no trials, the order is compare's" (targets: [u8; 3]) {
-  var plan = with_lesson()
+  var plan = with_lesson(swimmers: 30)
   plan.settings = List.filled_by(3, index => Setting {
     name: "{index}",
     chlorine: Tuning { target: water.level(F64(targets[index] % 8) / 2.0) },
@@ -75,8 +71,8 @@ test "a trial changes no other run" {
     days: 2,
   }
 
-  alone = standings(Scenario { ..with_lesson(), trials: [mild] })[0]
-  together = standings(Scenario { ..with_lesson(), trials: [harsh, mild] })[0]
+  alone = standings(Scenario { ..with_lesson(swimmers: 30), trials: [mild] })[0]
+  together = standings(Scenario { ..with_lesson(swimmers: 30), trials: [harsh, mild] })[0]
   expect together.runs.map(run => run.name) == ["as entered", "harsh", "mild"]
   expect alone.passes() and together.failed_runs() == 1
   expect together.as_entered == alone.as_entered
