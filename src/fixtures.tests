@@ -1,9 +1,9 @@
-// Scenarios and runs for the tests to start from.
+// Scenarios and runs for the tests to start from. For the text of a scenario file, see
+// inputs.tests.
 import format { Flat }
 import ./dosing { Action }
 import ./scenario { AcidPump, ChlorinePump, Limits, Range, Rates, Sampling, Scenario }
 import ./scenario { Setting, Tuning, Visit, WaterTest, Zone }
-import ./scenario_file
 import ./schedule { ClockTime, Period }
 import ./simulation { Snapshot }
 import ./water { Reading }
@@ -44,17 +44,6 @@ pub fn with_lesson(delay_minutes: u32 = 10, swimmers: u32 = 60) -> Scenario {
   var plan = Scenario { ..still_pool(), visitors: [visit("09:00", "10:00", swimmers, "shallow")] }
   plan.sensor.delay_minutes = delay_minutes
   plan
-}
-
-// The example's pool and day, with these settings and trials.
-pub fn example_with(settings: Str, trials: Str) -> Text {
-  pool_and_day = scenario_file.example.cut_text(`"settings": [`).0
-  "{pool_and_day}\"settings\": [{settings}], \"trials\": [{trials}]}"
-}
-
-// The example's text, with these trials in place of its own.
-pub fn example_with_trials(trials: Str) -> Text {
-  "{scenario_file.example.cut_text(`"trials": [`).0}\"trials\": [{trials}]}"
 }
 
 pub const ideal = Reading { chlorine: 2.0, ph: 7.4 }

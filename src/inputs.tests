@@ -1,5 +1,6 @@
 // The one way for a test to make a scenario file. For a scenario that's already been read, see
 // fixtures.tests.
+import json { Json }
 import ./scenario_file
 
 // Starts from `base`, and puts in the settings and the trials that are given, in place of its own.
@@ -7,7 +8,7 @@ import ./scenario_file
 // nothing fails the test, which might otherwise pass on input that it didn't mean.
 pub fn scenario_text(
   base: Str = scenario_file.example,
-  settings: List<Text>? = none,
+  settings: List<SettingEntry>? = none,
   trials: List<Text>? = none,
   edits: [(Str, Str)] = [],
 ) -> Text {
@@ -16,7 +17,12 @@ pub fn scenario_text(
     rest.cut_text(`"trials": [`) else panic("the base has no trials after its settings")
 
   var text = pool + `"settings": [`
-  text += if settings is some(given) { "{given.join(", ")}], " } else { own_settings }
+  text += if settings is some(given) {
+    "{given.map(json.encode).join(", ")}], "
+  } else {
+    own_settings
+  }
+
   text += `"trials": [`
   text += if trials is some(given) { "{given.join(", ")}]}" } else { own_trials }
   for (before, after) in edits {
@@ -29,3 +35,43 @@ pub fn scenario_text(
 }
 
 expect scenario_text() == scenario_file.example
+
+// A setting as an operator would write it, where a field that's none is left out. These aren't the
+// program's own types, so that its defaults and its names for the fields are tested too.
+pub data SettingEntry is Json {
+  name: Text,
+  chlorine: TuningEntry,
+  ph: TuningEntry,
+  priority: Text?,
+  boosts: List<PeriodEntry>?,
+}
+
+pub data TuningEntry is Json { target: F64, band: F64? }
+pub data PeriodEntry is Json { from: Text, to: Text }
+
+// The bands are the chlorine's and the pH's. Without them, both controllers are on/off.
+pub fn setting(
+  name: Str,
+  chlorine: F64,
+  ph: F64,
+  bands: (F64, F64)? = none,
+  priority: Str? = none,
+) -> SettingEntry {
+  SettingEntry {
+    name,
+    chlorine: TuningEntry { target: chlorine, band: bands?.0 },
+    ph: TuningEntry { target: ph, band: bands?.1 },
+    priority,
+    boosts: none,
+  }
+}
+
+pub fn SettingEntry.named(self, name: Str) -> SettingEntry { SettingEntry { ..self, name } }
+
+pub fn SettingEntry.boosted(self, periods: [(Str, Str)]) -> SettingEntry {
+  SettingEntry { ..self, boosts: periods.map(((from, to)) => PeriodEntry { from, to }) }
+}
+
+// Two of the example's own settings. In its pool, steady passes and thrifty fails.
+pub const steady = setting("steady", chlorine: 2.4, ph: 7.4, bands: (3.0, 0.6))
+pub const thrifty = setting("thrifty", chlorine: 1.8, ph: 7.5, bands: (3.0, 0.6))

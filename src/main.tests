@@ -1,6 +1,7 @@
 // These tests run the real main on a simulated machine.
+import json
 import server/scenarios { CommandResult, run_command, start_command }
-import ./fixtures { example_with, example_with_trials }
+import ./inputs { SettingEntry, scenario_text, setting, steady, thrifty }
 
 fn with_tool(scene: fn()) {
   scenarios.run(main, autostart: false, files: [("pool", scenario_file.example)], scene)
@@ -55,7 +56,7 @@ test "one of the example's settings passes all of its trials" with scenarios {
 
 test "compare exits with 1 when no setting passes" with scenarios {
   with_tool(() => {
-    packed = scenario_file.example.replace(`"count": 60`, `"count": 600`)
+    packed = scenario_text(edits: [(`"count": 60`, `"count": 600`)])
     compared = run_command("compare -", input: packed)
     expect compared.exit_code == 1
     expect compared.stdout.count("FAIL") == 4
@@ -173,34 +174,33 @@ test "a reader that goes away ends the tool with 141" with scenarios {
   })
 }
 
-const hard_days = """
-  \{
-    "name": "gala", "visitors_percent": 55,
-    "extra_visitors": [\{ "from": "16:00", "to": "17:30", "count": 130, "zone": "shallow" }]
-  },
-  \{ "name": "dirty filter", "flow_percent": 60, "extra_stops": [\{ "from": "14:00", "to": "14:30" }] },
-  \{ "name": "heatwave", "sun_percent": 160 }
-  """
+const hard_days: List<Text> = [
+  `{"name": "gala", "visitors_percent": 55, `
+    + `"extra_visitors": [{"from": "16:00", "to": "17:30", "count": 130, "zone": "shallow"}]}`,
+  `{"name": "dirty filter", "flow_percent": 60, "extra_stops": [{"from": "14:00", "to": "14:30"}]}`,
+  `{"name": "heatwave", "sun_percent": 160}`,
+]
 
 const dirty_filter_report: Str = embed "golden/dirty-filter.txt"
 
 test "show explains a setting's run in a trial" with scenarios {
   with_tool(() => {
-    expect run_command(`show - steady --trial "dirty filter"`, example_with_trials(hard_days))
+    expect run_command(`show - steady --trial "dirty filter"`, scenario_text(trials: hard_days))
       == CommandResult { exit_code: 1, stdout: dirty_filter_report }
   })
 }
 
 test "a one-day trial answers as the file edited by hand would" with scenarios {
-  by_hand = scenario_file.example
-    .replace(`"flow_m3_per_hour": 45`, `"flow_m3_per_hour": 27`)
-    .replace(`"flow_m3_per_hour": 40`, `"flow_m3_per_hour": 24`)
-    .replace(`"12:20" }`, `"12:20" }, { "from": "14:00", "to": "14:30" }`)
+  by_hand = scenario_text(edits: [
+    (`"flow_m3_per_hour": 45`, `"flow_m3_per_hour": 27`),
+    (`"flow_m3_per_hour": 40`, `"flow_m3_per_hour": 24`),
+    (`"12:20" }`, `"12:20" }, { "from": "14:00", "to": "14:30" }`),
+  ])
 
   command = each("show", "csv")
   with_tool(() => {
     var tried =
-      run_command("{command} - eager --trial 'dirty filter'", example_with_trials(hard_days))
+      run_command("{command} - eager --trial 'dirty filter'", scenario_text(trials: hard_days))
     tried.stdout = tried.stdout.replace("\nTrial: dirty filter\n", "\n")
     expect tried.stderr == "" and tried == run_command("{command} - eager", by_hand)
   })
@@ -209,17 +209,17 @@ test "a one-day trial answers as the file edited by hand would" with scenarios {
 test "trials change nothing in compare, or without --trial" with scenarios {
   command = each("compare -", "show - steady", "csv - steady")
   with_tool(() => {
-    plain = run_command(command, example_with_trials(""))
+    plain = run_command(command, scenario_text(trials: []))
     expect plain.exit_code == 0
-    expect run_command(command, example_with_trials(hard_days + `, {"name": "w", "days": 7}`))
+    expect run_command(command, scenario_text(trials: hard_days + [`{"name": "w", "days": 7}`]))
       == plain
   })
 }
 
 test "show and csv cover every day of a trial, with no dose in any day's stops" with scenarios {
-  source = example_with_trials(
-    `{"name": "long", "days": 3, "extra_stops": [{"from": "23:30", "to": "09:45"}]}`
-  )
+  source = scenario_text(trials: [
+    `{"name": "long", "days": 3, "extra_stops": [{"from": "23:30", "to": "09:45"}]}`,
+  ])
 
   with_tool(() => {
     shown = run_command("show - steady --trial long", source).stdout
@@ -243,46 +243,39 @@ test "an unknown trial exits with 2, and lists the trials" with scenarios {
   (command, name) = (each("show", "csv"), each("week", "as entered"))
   with_tool(() => {
     arguments = "{command} - steady --trial '{name}'"
-    expect run_command(arguments, example_with_trials(hard_days))
+    expect run_command(arguments, scenario_text(trials: hard_days))
       == refusal("no trial is named \"{name}\" (the scenario has gala, dirty filter, heatwave)")
 
-    expect run_command(arguments, example_with_trials(""))
+    expect run_command(arguments, scenario_text(trials: []))
       == refusal("no trial is named \"{name}\" (the scenario has no trials)")
   })
 }
 
 test "every command refuses a file with a bad trial" with scenarios {
   command = each("compare -", "stress -", "show - steady", "csv - steady --trial busy")
-  source = example_with_trials(
-    `{"name": "busy", "visitors_percent": 150}, `
-      + `{"name": "blocked", "flow_percent": 0, "delay_minutes": 25}`
-  )
+  source = scenario_text(trials: [
+    `{"name": "busy", "visitors_percent": 150}`,
+    `{"name": "blocked", "flow_percent": 0, "delay_minutes": 25}`,
+  ])
 
   with_tool(() => {
     expect run_command(command, source) == refusal("trials[1]: needs a zone with some flow")
   })
 }
 
-fn setting_json(name: Str, chlorine: F64, band: F64, ph: F64) -> Text {
-  "\{\"name\": \"{name}\", \"chlorine\": \{\"target\": {chlorine}, \"band\": {band}}, "
-    + "\"ph\": \{\"target\": {ph}, \"band\": 0.6}}"
-}
+const lean = setting("lean", chlorine: 2.0, ph: 7.55, bands: (2.5, 0.6))
+const sturdy = setting("sturdy", chlorine: 2.2, ph: 7.55, bands: (2.5, 0.6))
+const high = setting("high", chlorine: 2.8, ph: 7.55, bands: (3.0, 0.6))
 
-const thrifty = setting_json("thrifty", 1.8, 3.0, 7.5)
-const lean = setting_json("lean", 2.0, 2.5, 7.55)
-const sturdy = setting_json("sturdy", 2.2, 2.5, 7.55)
-const steady = setting_json("steady", 2.4, 3.0, 7.4)
-const high = setting_json("high", 2.8, 3.0, 7.55)
-
-const margins = """
-  \{ "name": "busy", "visitors_percent": 110 },
-  \{ "name": "stale stock", "chlorine_strength_percent": 85 },
-  \{ "name": "slow line", "delay_minutes": 30 },
-  \{ "name": "week", "days": 7 }
-  """
+const margins: List<Text> = [
+  `{"name": "busy", "visitors_percent": 110}`,
+  `{"name": "stale stock", "chlorine_strength_percent": 85}`,
+  `{"name": "slow line", "delay_minutes": 30}`,
+  `{"name": "week", "days": 7}`,
+]
 
 test "stress recommends a setting that holds, and says where the others fail" with scenarios {
-  source = example_with("{lean}, {steady}, {sturdy}", margins)
+  source = scenario_text(settings: [lean, steady, sturdy], trials: margins)
   stdout = """
     Setting  Verdict  Passed  Outside  Chlorine     Acid
     sturdy   PASS     5 of 5       0m   31.80 L   9.20 L
@@ -305,7 +298,7 @@ test "stress recommends a setting that holds, and says where the others fail" wi
 }
 
 test "compare still recommends the cheapest pass, though it fails every trial" with scenarios {
-  source = example_with("{lean}, {steady}, {sturdy}", margins)
+  source = scenario_text(settings: [lean, steady, sturdy], trials: margins)
   stdout = """
     From day 1 05:00 to day 2 07:00.
     Limits: chlorine 1 to 3 mg/L, pH 7.2 to 7.6.
@@ -329,7 +322,7 @@ test "compare still recommends the cheapest pass, though it fails every trial" w
 }
 
 test "stress exits with 1 when no setting passes every run" with scenarios {
-  source = example_with("{thrifty}, {lean}, {steady}, {high}", hard_days)
+  source = scenario_text(settings: [thrifty, lean, steady, high], trials: hard_days)
   stdout = """
     Setting  Verdict  Passed  Outside  Chlorine     Acid
     steady   FAIL     2 of 4    1h53m   33.20 L  17.00 L
@@ -361,7 +354,7 @@ test "stress exits with 1 when no setting passes every run" with scenarios {
 }
 
 test "stress needs no trials, and has no second table when nothing fails" with scenarios {
-  source = example_with("{steady}, {lean}, {lean.replace("lean", "lean twin")}", "")
+  source = scenario_text(settings: [steady, lean, lean.named("lean twin")], trials: [])
   stdout = """
     Setting    Verdict  Passed  Outside  Chlorine     Acid
     lean       PASS     1 of 1       0m   29.80 L   9.00 L
@@ -418,11 +411,6 @@ test "stress fails a setting on a trial's later days" with scenarios {
   })
 }
 
-fn boosted(setting: Str, boosts: [(Str, Str)]) -> Text {
-  periods = boosts.map(((from, to)) => "\{\"from\": \"{from}\", \"to\": \"{to}\"}")
-  "{setting[..setting.size - 1]}, \"boosts\": [{periods.join(", ")}]}"
-}
-
 const lessons: List<(Str, Str)> = [
   ("09:40", "09:45"),
   ("10:25", "10:30"),
@@ -430,12 +418,12 @@ const lessons: List<(Str, Str)> = [
   ("14:25", "14:30"),
 ]
 
-const unboosted = setting_json("plain", 2.0, 3.0, 7.5)
-const school = boosted(setting_json("school", 2.0, 3.0, 7.5), lessons)
+const unboosted = setting("plain", chlorine: 2.0, ph: 7.5, bands: (3.0, 0.6))
+const school = unboosted.named("school").boosted(lessons)
 
 test "compare ranks settings with boosts among the others" with scenarios {
-  heavy = boosted(setting_json("heavy", 2.0, 3.0, 7.5), [("09:00", "10:00")])
-  source = example_with("{unboosted}, {school}, {heavy}, {steady}", "")
+  heavy = unboosted.named("heavy").boosted([("09:00", "10:00")])
+  source = scenario_text(settings: [unboosted, school, heavy, steady], trials: [])
   stdout = """
     From day 1 05:00 to day 2 07:00.
     Limits: chlorine 1 to 3 mg/L, pH 7.2 to 7.6.
@@ -463,17 +451,17 @@ const school_report: Str = embed "golden/school-boosts.txt"
 
 test "show charts a setting's boosts like any other dose" with scenarios {
   with_tool(() => {
-    expect run_command("show - school", example_with("{unboosted}, {school}", ""))
+    expect run_command("show - school", scenario_text(settings: [unboosted, school], trials: []))
       == CommandResult { stdout: school_report }
   })
 }
 
 test "stress applies boosts in every trial" with scenarios {
-  higher = boosted(setting_json("school, higher", 2.2, 3.0, 7.5), lessons)
-  source = example_with(
-    "{unboosted}, {school}, {higher}",
-    `{"name": "busy", "visitors_percent": 110}, {"name": "three days", "days": 3}`,
-  )
+  higher = setting("school, higher", chlorine: 2.2, ph: 7.5, bands: (3.0, 0.6)).boosted(lessons)
+  source = scenario_text(settings: [unboosted, school, higher], trials: [
+    `{"name": "busy", "visitors_percent": 110}`,
+    `{"name": "three days", "days": 3}`,
+  ])
 
   stdout = """
     Setting         Verdict  Passed  Outside  Chlorine     Acid
@@ -498,7 +486,7 @@ test "stress applies boosts in every trial" with scenarios {
 }
 
 // A pool that never closes and can't fail, so the litres show just when each pump ran.
-fn tolerant_pool(settings: [Text], trials: Str = "") -> Text {
+fn tolerant_pool(settings: [SettingEntry], trials: Str = "") -> Text {
   """
     \{
       "tested_at": "00:00",
@@ -511,23 +499,21 @@ fn tolerant_pool(settings: [Text], trials: Str = "") -> Text {
       "sensor": \{ "delay_minutes": 10 },
       "chlorine_pump": \{ "litres_per_hour": 6, "strength_g_per_litre": 10 },
       "acid_pump": \{ "litres_per_hour": 6, "strength_mol_per_litre": 0.1 },
-      "settings": [{settings.join(", ")}],
+      "settings": [{settings.map(json.encode).join(", ")}],
       "trials": [{trials}]
     }
     """
 }
 
-fn on_off_json(name: Str, chlorine: Int, ph: Int, priority: Str = "alternate") -> Text {
-  "\{\"name\": \"{name}\", \"chlorine\": \{\"target\": {chlorine}}, "
-    + "\"ph\": \{\"target\": {ph}}, \"priority\": \"{priority}\"}"
-}
+// Neither controller ever asks for its pump.
+const resting = setting("resting", chlorine: 0.0, ph: 14.0)
 
 test "boosts may be empty, overlap, cross midnight or last all day" with scenarios {
   source = tolerant_pool([
-    boosted(on_off_json("empty", 0, 14), []),
-    boosted(on_off_json("overlap", 0, 14), [("10:00", "10:30"), ("10:20", "10:45")]),
-    boosted(on_off_json("midnight", 0, 14), [("23:50", "00:10")]),
-    boosted(on_off_json("all day", 0, 14), [("06:00", "06:00")]),
+    resting.named("empty").boosted([]),
+    resting.named("overlap").boosted([("10:00", "10:30"), ("10:20", "10:45")]),
+    resting.named("midnight").boosted([("23:50", "00:10")]),
+    resting.named("all day").boosted([("06:00", "06:00")]),
   ])
 
   stdout = """
@@ -556,11 +542,12 @@ test "boosts may be empty, overlap, cross midnight or last all day" with scenari
 }
 
 test "a boost goes before the acid, and counts as the chlorine's turn" with scenarios {
+  turns = setting("turns", chlorine: 50.0, ph: 0.0, priority: "alternate")
   source = tolerant_pool([
-    boosted(on_off_json("acid first", 0, 0, "acid"), [("10:00", "11:00")]),
-    on_off_json("turns", 50, 0),
-    boosted(on_off_json("turns, boosted", 50, 0), [("00:01", "00:02")]),
-    boosted(on_off_json("chlorine anyway", 50, 14), [("10:00", "11:00")]),
+    setting("acid first", chlorine: 0.0, ph: 0.0, priority: "acid").boosted([("10:00", "11:00")]),
+    turns,
+    turns.named("turns, boosted").boosted([("00:01", "00:02")]),
+    setting("chlorine anyway", chlorine: 50.0, ph: 14.0).boosted([("10:00", "11:00")]),
   ])
 
   stdout = """
@@ -586,7 +573,9 @@ test "a boost goes before the acid, and counts as the chlorine's turn" with scen
   })
 }
 
-const night = boosted(on_off_json("night", 0, 0, "acid"), [("22:00", "24:00"), ("3:00", "03:30")])
+const night = setting("night", chlorine: 0.0, ph: 0.0, priority: "acid")
+  .boosted([("22:00", "24:00"), ("3:00", "03:30")])
+
 const night_report: Str = embed "golden/night-boosts.txt"
 
 test "show has the boosts on each day of a trial, and the acid's wait" with scenarios {
@@ -624,7 +613,7 @@ test "csv has a boost's minutes as chlorine doses, except in a trial's stop" wit
 
 test "every command refuses a file with a bad boost" with scenarios {
   command = each("compare -", "stress -", "show - plain", "csv - plain")
-  source = example_with("{unboosted}, {school.replace("10:30", "10:75")}", "")
+  source = scenario_text(settings: [unboosted, school], trials: [], edits: [("10:30", "10:75")])
   with_tool(() => {
     expect run_command(command, source)
       == refusal("settings[1].boosts[1].to: must be a time from 00:00 to 24:00")
@@ -633,8 +622,16 @@ test "every command refuses a file with a bad boost" with scenarios {
 
 test "every command refuses sunlight that reaches no zone" with scenarios {
   command = each("compare -", "stress -", "show - steady", "csv - steady")
-  var source = example_with(steady, `{"name": "hot", "sun_percent": 1000}`)
-  for share in ["1.0", "0.8", "0.6"] { source = source.replace("\"sun_exposure\": {share},", "") }
+  source = scenario_text(
+    settings: [steady],
+    trials: [`{"name": "hot", "sun_percent": 1000}`],
+    edits: [
+      (`"sun_exposure": 1.0,`, ""),
+      (`"sun_exposure": 0.8,`, ""),
+      (`"sun_exposure": 0.6,`, ""),
+    ],
+  )
+
   with_tool(() => {
     expect run_command(command, source)
       == refusal("sunlight: reaches no zone, since none has a sun_exposure above 0")
@@ -647,20 +644,22 @@ test "every command refuses mixing that's listed both ways round" with scenarios
   reversed = `, { "between": ["middle", "shallow"], "m3_per_hour": 40 }`
     + `, { "between": ["deep", "middle"], "m3_per_hour": 40 }`
 
-  once = example_with(steady, "").replace(`"m3_per_hour": 120`, `"m3_per_hour": 40`)
+  once = scenario_text(settings: [steady], trials: [], edits: [
+    (`"m3_per_hour": 120`, `"m3_per_hour": 40`),
+  ])
   with_tool(() => {
     expect run_command("show - steady", once).stdout.contains("outside the limits for 49m")
-    expect run_command(command, once.replace(last_link, last_link + reversed))
+    expect run_command(command, scenario_text(once, edits: [(last_link, last_link + reversed)]))
       == refusal(`mixing[2]: "middle" and "shallow" are already listed, and mixing goes both ways`)
   })
 }
 
 test "every command refuses a trial at half the flow that gives no delay" with scenarios {
   command = each("compare -", "stress -", "show - steady", "csv - steady")
-  source = example_with(
-    steady,
-    `{"name": "weak", "flow_percent": 51}, {"name": "half", "flow_percent": 50}`,
-  )
+  source = scenario_text(settings: [steady], trials: [
+    `{"name": "weak", "flow_percent": 51}`,
+    `{"name": "half", "flow_percent": 50}`,
+  ])
 
   with_tool(() => {
     expect run_command(command, source)
@@ -669,17 +668,20 @@ test "every command refuses a trial at half the flow that gives no delay" with s
 }
 
 test "one zone in the sun, a ring of links and a low flow with its delay all run" with scenarios {
-  trials = """
-    \{ "name": "weak", "flow_percent": 51 },
-    \{ "name": "half", "flow_percent": 50, "delay_minutes": 50 },
-    \{ "name": "half, same line", "flow_percent": 50, "delay_minutes": 25 }
-    """
-
   last_link = `["middle", "deep"], "m3_per_hour": 120 }`
-  source = example_with(steady, trials)
-    .replace(`"sun_exposure": 0.8,`, "")
-    .replace(`"sun_exposure": 0.6`, `"sun_exposure": 0`)
-    .replace(last_link, last_link + `, { "between": ["deep", "shallow"], "m3_per_hour": 10 }`)
+  source = scenario_text(
+    settings: [steady],
+    trials: [
+      `{"name": "weak", "flow_percent": 51}`,
+      `{"name": "half", "flow_percent": 50, "delay_minutes": 50}`,
+      `{"name": "half, same line", "flow_percent": 50, "delay_minutes": 25}`,
+    ],
+    edits: [
+      (`"sun_exposure": 0.8,`, ""),
+      (`"sun_exposure": 0.6`, `"sun_exposure": 0`),
+      (last_link, last_link + `, { "between": ["deep", "shallow"], "m3_per_hour": 10 }`),
+    ],
+  )
 
   stdout = """
     Setting  Verdict  Passed  Outside  Chlorine     Acid
@@ -706,12 +708,12 @@ fn swim_trial(name: Str, from: Str, to: Str, count: Int) -> Text {
 const late = swim_trial("late", "21:00", "22:30", 120)
 
 test "stress warns of the trials in which people swim outside opening hours" with scenarios {
-  trials = [
+  source = scenario_text(settings: [steady], trials: [
     late,
     swim_trial("until closing", "20:30", "21:00", 10),
     swim_trial("cancelled", "21:00", "22:30", 0),
     swim_trial("early", "06:59", "07:30", 1),
-  ]
+  ])
 
   stdout = """
     Setting  Verdict  Passed  Outside  Chlorine     Acid
@@ -724,15 +726,14 @@ test "stress warns of the trials in which people swim outside opening hours" wit
     """
 
   with_tool(() => {
-    expect run_command("stress -", example_with(steady, trials.join(", ")))
-      == CommandResult { stdout }
+    expect run_command("stress -", source) == CommandResult { stdout }
   })
 }
 
 const late_report: Str = embed "golden/late-swim.txt"
 
 test "show warns of a late swim in its own run, and in no other" with scenarios {
-  source = example_with(steady, late)
+  source = scenario_text(settings: [steady], trials: [late])
   with_tool(() => {
     expect run_command("show - steady --trial late", source)
       == CommandResult { stdout: late_report }
@@ -751,8 +752,9 @@ test "compare and show warn of a late swim as entered, pass or fail" with scenar
   )
 
   warning = "Warning: people swim outside opening hours, when the water isn't judged (as entered)."
-  source = example_with("{steady}, {thrifty}", late)
-    .replace(`"21:00", "count": 12 `, `"21:01", "count": 12 `)
+  source = scenario_text(settings: [steady, thrifty], trials: [late], edits: [
+    (`"21:00", "count": 12 `, `"21:01", "count": 12 `),
+  ])
 
   with_tool(() => {
     answer = run_command(command, source)
@@ -762,25 +764,24 @@ test "compare and show warn of a late swim as entered, pass or fail" with scenar
 }
 
 // The example, with tests of 2.0 mg/L in every zone at opening.
-fn tested_at_opening(settings: [Text], trials: Str) -> Text {
-  var source = example_with(settings.join(", "), trials).replace(`"05:00"`, `"07:00"`)
-  for level in ["0.8", "0.9", "1.1"] {
-    source = source.replace("\"chlorine\": {level},", `"chlorine": 2.0,`)
-  }
+const tested_at_opening = scenario_text(edits: [
+  (`"05:00"`, `"07:00"`),
+  (`"chlorine": 0.8,`, `"chlorine": 2.0,`),
+  (`"chlorine": 0.9,`, `"chlorine": 2.0,`),
+  (`"chlorine": 1.1,`, `"chlorine": 2.0,`),
+])
 
-  source
-}
+const cut_short = steady.boosted([("06:55", "07:05")])
 
-const cut_short = boosted(steady, [("06:55", "07:05")])
-
-const around_the_tests: List<Text> = [
-  boosted(steady.replace("steady", "touching"), [("06:54", "07:00"), ("07:00", "07:10")]),
-  boosted(steady.replace("steady", "ends then"), [("06:58", "07:00")]),
-  boosted(steady.replace("steady", "starts then"), [("07:00", "07:02")]),
+const around_the_tests: List<SettingEntry> = [
+  steady.named("touching").boosted([("06:54", "07:00"), ("07:00", "07:10")]),
+  steady.named("ends then").boosted([("06:58", "07:00")]),
+  steady.named("starts then").boosted([("07:00", "07:02")]),
   cut_short,
 ]
 
 test "compare warns of the settings whose boost is under way at the tests" with scenarios {
+  source = scenario_text(tested_at_opening, settings: around_the_tests, trials: [late])
   stdout = """
     From day 1 07:00 to day 2 07:00.
     Limits: chlorine 1 to 3 mg/L, pH 7.2 to 7.6.
@@ -802,13 +803,15 @@ test "compare warns of the settings whose boost is under way at the tests" with 
     """
 
   with_tool(() => {
-    expect run_command("compare -", tested_at_opening(around_the_tests, late))
-      == CommandResult { stdout }
+    expect run_command("compare -", source) == CommandResult { stdout }
   })
 }
 
 test "show warns of its own setting's cut boost, which fails over two days" with scenarios {
-  source = tested_at_opening(around_the_tests, `{"name": "two days", "days": 2}`)
+  source = scenario_text(tested_at_opening, settings: around_the_tests, trials: [
+    `{"name": "two days", "days": 2}`,
+  ])
+
   warning =
     "Warning: the run starts partway through a boost, so day 1 gets only part of it (steady)."
   with_tool(() => {
@@ -824,10 +827,12 @@ test "show warns of its own setting's cut boost, which fails over two days" with
 }
 
 test "stress prints both warnings once, as one paragraph" with scenarios {
-  trials = `{"name": "empty", "visitors_percent": 0}, {"name": "two days", "days": 2}`
-  source = tested_at_opening([cut_short], trials).replace(
-    `"count": 50 }`,
-    `"count": 50 }, { "from": "20:30", "to": "21:30", "count": 5, "zone": "shallow" }`,
+  club = `"count": 50 }`
+  source = scenario_text(
+    tested_at_opening,
+    settings: [cut_short],
+    trials: [`{"name": "empty", "visitors_percent": 0}`, `{"name": "two days", "days": 2}`],
+    edits: [(club, club + `, { "from": "20:30", "to": "21:30", "count": 5, "zone": "shallow" }`)],
   )
 
   stdout = """
