@@ -36,6 +36,26 @@ pub fn scenario_text(
 
 expect scenario_text() == scenario_file.example
 
+// A base that's simpler than the example. Nothing uses the chlorine and the pumps deliver nothing,
+// so unless it's edited, the water stays as it was tested.
+pub const one_zone_pool = """
+  \{
+    "tested_at": "06:00",
+    "opening_hours": [\{ "from": "08:00", "to": "18:00" }],
+    "limits": \{ "chlorine": \{ "min": 1, "max": 3 }, "ph": \{ "min": 7.2, "max": 7.6 } },
+    "zones": [\{
+      "name": "pool", "volume_m3": 100, "flow_m3_per_hour": 50,
+      "water_test": \{ "chlorine": 2, "ph": 7.4, "alkalinity": 100 }
+    }],
+    "rates": \{ "chlorine_decay_per_hour": 0, "degassing_per_hour": 0 },
+    "sensor": \{ "delay_minutes": 10 },
+    "chlorine_pump": \{ "litres_per_hour": 0, "strength_g_per_litre": 100 },
+    "acid_pump": \{ "litres_per_hour": 0, "strength_mol_per_litre": 2.9 },
+    "settings": [\{ "name": "idle", "chlorine": \{ "target": 2 }, "ph": \{ "target": 7.4 } }],
+    "trials": []
+  }
+  """
+
 // A setting as an operator would write it, where a field that's none is left out. These aren't the
 // program's own types, so that its defaults and its names for the fields are tested too.
 pub data SettingEntry is Json {
@@ -75,3 +95,6 @@ pub fn SettingEntry.boosted(self, periods: [(Str, Str)]) -> SettingEntry {
 // Two of the example's own settings. In its pool, steady passes and thrifty fails.
 pub const steady = setting("steady", chlorine: 2.4, ph: 7.4, bands: (3.0, 0.6))
 pub const thrifty = setting("thrifty", chlorine: 1.8, ph: 7.5, bands: (3.0, 0.6))
+
+// Neither of its controllers ever asks for a pump.
+pub const resting = setting("resting", chlorine: 0.0, ph: 14.0)

@@ -1,7 +1,6 @@
 // These tests run the real main on a simulated machine.
-import json
 import server/scenarios { CommandResult, run_command, start_command }
-import ./inputs { SettingEntry, scenario_text, setting, steady, thrifty }
+import ./inputs { SettingEntry, one_zone_pool, resting, scenario_text, setting, steady, thrifty }
 
 fn with_tool(scene: fn()) {
   scenarios.run(main, autostart: false, files: [("pool", scenario_file.example)], scene)
@@ -75,32 +74,17 @@ test "show exits with 0 for a pass, and with 1 for a fail" with scenarios {
   })
 }
 
-// The pumps are off and the pool never closes, so the water stays as it was tested.
-fn idle_pool(chlorine: Str) -> Text {
-  """
-    \{
-      "tested_at": "05:00",
-      "opening_hours": [\{ "from": "00:00", "to": "24:00" }],
-      "limits": \{ "chlorine": \{ "min": 1, "max": 3 }, "ph": \{ "min": 7.2, "max": 7.6 } },
-      "zones": [\{
-        "name": "all", "volume_m3": 100, "flow_m3_per_hour": 30,
-        "water_test": \{ "chlorine": {chlorine}, "ph": 7.4, "alkalinity": 100 }
-      }],
-      "rates": \{ "chlorine_decay_per_hour": 0, "degassing_per_hour": 0 },
-      "sensor": \{ "delay_minutes": 5 },
-      "chlorine_pump": \{ "litres_per_hour": 0, "strength_g_per_litre": 140 },
-      "acid_pump": \{ "litres_per_hour": 0, "strength_mol_per_litre": 3 },
-      "settings": [\{ "name": "idle", "chlorine": \{ "target": 2 }, "ph": \{ "target": 7.4 } }]
-    }
-    """
-}
-
 test "show and compare agree at the limit, on a breach that the sensor shows too" with scenarios {
   (chlorine, exit_code, word) = each(("1.000", u8(0), "PASS"), ("0.999", u8(1), "FAIL"))
+  source = scenario_text(one_zone_pool, edits: [
+    (`"from": "08:00", "to": "18:00"`, `"from": "00:00", "to": "24:00"`),
+    (`"chlorine": 2,`, "\"chlorine\": {chlorine},"),
+  ])
+
   with_tool(() => {
-    shown = run_command("show - idle", input: idle_pool(chlorine))
+    shown = run_command("show - idle", source)
     expect shown.exit_code == exit_code and shown.stdout.contains("\n{word}: ")
-    compared = run_command("compare -", input: idle_pool(chlorine))
+    compared = run_command("compare -", source)
     expect compared.exit_code == exit_code and compared.stdout.contains("\nidle     {word} ")
   })
 }
@@ -370,30 +354,24 @@ test "stress needs no trials, and has no second table when nothing fails" with s
   })
 }
 
-const undosed_pool = """
-  \{
-    "tested_at": "06:00",
-    "opening_hours": [\{ "from": "08:00", "to": "18:00" }],
-    "limits": \{ "chlorine": \{ "min": 1, "max": 3 }, "ph": \{ "min": 6.5, "max": 8.5 } },
-    "zones": [\{
-      "name": "pool", "volume_m3": 100, "flow_m3_per_hour": 50,
-      "water_test": \{ "chlorine": 2, "ph": 7.4, "alkalinity": 100 }
-    }],
-    "rates": \{ "degassing_per_hour": 0 },
-    "sensor": \{ "delay_minutes": 10 },
-    "chlorine_pump": \{ "litres_per_hour": 3, "strength_g_per_litre": 100 },
-    "acid_pump": \{ "litres_per_hour": 3, "strength_mol_per_litre": 2.9 },
-    "settings": [\{ "name": "idle", "chlorine": \{ "target": 0 }, "ph": \{ "target": 14 } }],
-    "trials": [
-      \{ "name": "same" },
-      \{ "name": "two days", "days": 2 },
-      \{ "name": "three days", "days": 3 },
-      \{ "name": "no sun here", "sun_percent": 500 }
-    ]
-  }
-  """
-
+// The pumps work but are never asked for, so the chlorine decays at the default rate.
 test "stress fails a setting on a trial's later days" with scenarios {
+  source = scenario_text(
+    one_zone_pool,
+    settings: [resting.named("idle")],
+    trials: [
+      `{"name": "same"}`,
+      `{"name": "two days", "days": 2}`,
+      `{"name": "three days", "days": 3}`,
+      `{"name": "no sun here", "sun_percent": 500}`,
+    ],
+    edits: [
+      (`"min": 7.2, "max": 7.6`, `"min": 6.5, "max": 8.5`),
+      (`"chlorine_decay_per_hour": 0,`, ""),
+      (`"litres_per_hour": 0`, `"litres_per_hour": 3`),
+    ],
+  )
+
   stdout = """
     Setting  Verdict  Passed  Outside  Chlorine    Acid
     idle     FAIL     3 of 5   12h43m    0.00 L  0.00 L
@@ -407,7 +385,7 @@ test "stress fails a setting on a trial's later days" with scenarios {
     """
 
   with_tool(() => {
-    expect run_command("stress -", undosed_pool) == CommandResult { exit_code: 1, stdout }
+    expect run_command("stress -", source) == CommandResult { exit_code: 1, stdout }
   })
 }
 
@@ -486,30 +464,20 @@ test "stress applies boosts in every trial" with scenarios {
 }
 
 // A pool that never closes and can't fail, so the litres show just when each pump ran.
-fn tolerant_pool(settings: [SettingEntry], trials: Str = "") -> Text {
-  """
-    \{
-      "tested_at": "00:00",
-      "opening_hours": [\{ "from": "00:00", "to": "00:00" }],
-      "limits": \{ "chlorine": \{ "min": 0, "max": 100 }, "ph": \{ "min": 0, "max": 14 } },
-      "zones": [\{
-        "name": "pool", "volume_m3": 1000, "flow_m3_per_hour": 250,
-        "water_test": \{ "chlorine": 2, "ph": 7.4, "alkalinity": 100 }
-      }],
-      "sensor": \{ "delay_minutes": 10 },
-      "chlorine_pump": \{ "litres_per_hour": 6, "strength_g_per_litre": 10 },
-      "acid_pump": \{ "litres_per_hour": 6, "strength_mol_per_litre": 0.1 },
-      "settings": [{settings.map(json.encode).join(", ")}],
-      "trials": [{trials}]
-    }
-    """
-}
-
-// Neither controller ever asks for its pump.
-const resting = setting("resting", chlorine: 0.0, ph: 14.0)
+const tolerant_pool = scenario_text(one_zone_pool, edits: [
+  (`"06:00"`, `"00:00"`),
+  (`"from": "08:00", "to": "18:00"`, `"from": "00:00", "to": "00:00"`),
+  (`"min": 1, "max": 3`, `"min": 0, "max": 100`),
+  (`"min": 7.2, "max": 7.6`, `"min": 0, "max": 14`),
+  (`"volume_m3": 100, "flow_m3_per_hour": 50`, `"volume_m3": 1000, "flow_m3_per_hour": 250`),
+  (`"rates": { "chlorine_decay_per_hour": 0, "degassing_per_hour": 0 },`, ""),
+  (`"litres_per_hour": 0`, `"litres_per_hour": 6`),
+  (`"strength_g_per_litre": 100`, `"strength_g_per_litre": 10`),
+  (`"strength_mol_per_litre": 2.9`, `"strength_mol_per_litre": 0.1`),
+])
 
 test "boosts may be empty, overlap, cross midnight or last all day" with scenarios {
-  source = tolerant_pool([
+  source = scenario_text(tolerant_pool, settings: [
     resting.named("empty").boosted([]),
     resting.named("overlap").boosted([("10:00", "10:30"), ("10:20", "10:45")]),
     resting.named("midnight").boosted([("23:50", "00:10")]),
@@ -543,7 +511,7 @@ test "boosts may be empty, overlap, cross midnight or last all day" with scenari
 
 test "a boost goes before the acid, and counts as the chlorine's turn" with scenarios {
   turns = setting("turns", chlorine: 50.0, ph: 0.0, priority: "alternate")
-  source = tolerant_pool([
+  source = scenario_text(tolerant_pool, settings: [
     setting("acid first", chlorine: 0.0, ph: 0.0, priority: "acid").boosted([("10:00", "11:00")]),
     turns,
     turns.named("turns, boosted").boosted([("00:01", "00:02")]),
@@ -579,7 +547,9 @@ const night = setting("night", chlorine: 0.0, ph: 0.0, priority: "acid")
 const night_report: Str = embed "golden/night-boosts.txt"
 
 test "show has the boosts on each day of a trial, and the acid's wait" with scenarios {
-  source = tolerant_pool([night], `{"name": "two days", "days": 2}`)
+  source =
+    scenario_text(tolerant_pool, settings: [night], trials: [`{"name": "two days", "days": 2}`])
+
   with_tool(() => {
     expect run_command("show - night --trial 'two days'", source)
       == CommandResult { stdout: night_report }
@@ -587,10 +557,9 @@ test "show has the boosts on each day of a trial, and the acid's wait" with scen
 }
 
 test "csv has a boost's minutes as chlorine doses, except in a trial's stop" with scenarios {
-  source = tolerant_pool(
-    [night],
+  source = scenario_text(tolerant_pool, settings: [night], trials: [
     `{"name": "stop", "days": 2, "extra_stops": [{"from": "23:00", "to": "03:10"}]}`,
-  )
+  ])
 
   with_tool(() => {
     lines = run_command("csv - night --trial stop", source).stdout.lines()
