@@ -235,18 +235,6 @@ test "an unknown trial exits with 2, and lists the trials" with scenarios {
   })
 }
 
-test "every command refuses a file with a bad trial" with scenarios {
-  command = each("compare -", "stress -", "show - steady", "csv - steady --trial busy")
-  source = scenario_text(trials: [
-    `{"name": "busy", "visitors_percent": 150}`,
-    `{"name": "blocked", "flow_percent": 0, "delay_minutes": 25}`,
-  ])
-
-  with_tool(() => {
-    expect run_command(command, source) == refusal("trials[1]: needs a zone with some flow")
-  })
-}
-
 const lean = setting("lean", chlorine: 2.0, ph: 7.55, bands: (2.5, 0.6))
 const sturdy = setting("sturdy", chlorine: 2.2, ph: 7.55, bands: (2.5, 0.6))
 const high = setting("high", chlorine: 2.8, ph: 7.55, bands: (3.0, 0.6))
@@ -580,59 +568,70 @@ test "csv has a boost's minutes as chlorine doses, except in a trial's stop" wit
   })
 }
 
-test "every command refuses a file with a bad boost" with scenarios {
-  command = each("compare -", "stress -", "show - plain", "csv - plain")
-  source = scenario_text(settings: [unboosted, school], trials: [], edits: [("10:30", "10:75")])
+// The example's pool, with mixing that's too weak for steady unless each link counts twice.
+const weak_mixing = scenario_text(settings: [steady], trials: [], edits: [
+  (`"m3_per_hour": 120`, `"m3_per_hour": 40`),
+])
+
+test "mixing that's listed once counts once" with scenarios {
   with_tool(() => {
-    expect run_command(command, source)
-      == refusal("settings[1].boosts[1].to: must be a time from 00:00 to 24:00")
+    expect run_command("show - steady", weak_mixing).stdout.contains("outside the limits for 49m")
   })
 }
 
-test "every command refuses sunlight that reaches no zone" with scenarios {
-  command = each("compare -", "stress -", "show - steady", "csv - steady")
-  source = scenario_text(
-    settings: [steady],
-    trials: [`{"name": "hot", "sun_percent": 1000}`],
-    edits: [
+data Mistake { source: Text, message: Text }
+
+// Each file has the setting steady, and the first has the trial busy, with nothing wrong in either.
+const mistakes: List<Mistake> = [
+  Mistake {
+    source: scenario_text(trials: [
+      `{"name": "busy", "visitors_percent": 150}`,
+      `{"name": "blocked", "flow_percent": 0, "delay_minutes": 25}`,
+    ]),
+    message: "trials[1]: needs a zone with some flow",
+  },
+  Mistake {
+    source: scenario_text(trials: [
+      `{"name": "weak", "flow_percent": 51}`,
+      `{"name": "half", "flow_percent": 50}`,
+    ]),
+    message: "trials[1]: needs delay_minutes to go with a flow_percent of 50 or less",
+  },
+  Mistake {
+    source: scenario_text(settings: [
+      steady,
+      steady.named("school").boosted([("09:40", "09:45"), ("10:25", "10:75")]),
+    ]),
+    message: "settings[1].boosts[1].to: must be a time from 00:00 to 24:00",
+  },
+  Mistake {
+    source: scenario_text(trials: [`{"name": "hot", "sun_percent": 1000}`], edits: [
       (`"sun_exposure": 1.0,`, ""),
       (`"sun_exposure": 0.8,`, ""),
       (`"sun_exposure": 0.6,`, ""),
-    ],
-  )
+    ]),
+    message: "sunlight: reaches no zone, since none has a sun_exposure above 0",
+  },
+  Mistake {
+    source: scenario_text(weak_mixing, edits: [
+      (
+        `["middle", "deep"], "m3_per_hour": 40 }`,
+        `["middle", "deep"], "m3_per_hour": 40 }`
+          + `, { "between": ["middle", "shallow"], "m3_per_hour": 40 }`
+          + `, { "between": ["deep", "middle"], "m3_per_hour": 40 }`,
+      ),
+    ]),
+    message: `mixing[2]: "middle" and "shallow" are already listed, and mixing goes both ways`,
+  },
+]
 
+test "every command refuses a file with a mistake, even in a part that it wouldn't run"
+    with scenarios {
+  mistake = each(mistakes)
+  command =
+    each("compare -", "stress -", "show - steady", "csv - steady", "csv - steady --trial busy")
   with_tool(() => {
-    expect run_command(command, source)
-      == refusal("sunlight: reaches no zone, since none has a sun_exposure above 0")
-  })
-}
-
-test "every command refuses mixing that's listed both ways round" with scenarios {
-  command = each("compare -", "stress -", "show - steady", "csv - steady")
-  last_link = `["middle", "deep"], "m3_per_hour": 40 }`
-  reversed = `, { "between": ["middle", "shallow"], "m3_per_hour": 40 }`
-    + `, { "between": ["deep", "middle"], "m3_per_hour": 40 }`
-
-  once = scenario_text(settings: [steady], trials: [], edits: [
-    (`"m3_per_hour": 120`, `"m3_per_hour": 40`),
-  ])
-  with_tool(() => {
-    expect run_command("show - steady", once).stdout.contains("outside the limits for 49m")
-    expect run_command(command, scenario_text(once, edits: [(last_link, last_link + reversed)]))
-      == refusal(`mixing[2]: "middle" and "shallow" are already listed, and mixing goes both ways`)
-  })
-}
-
-test "every command refuses a trial at half the flow that gives no delay" with scenarios {
-  command = each("compare -", "stress -", "show - steady", "csv - steady")
-  source = scenario_text(settings: [steady], trials: [
-    `{"name": "weak", "flow_percent": 51}`,
-    `{"name": "half", "flow_percent": 50}`,
-  ])
-
-  with_tool(() => {
-    expect run_command(command, source)
-      == refusal("trials[1]: needs delay_minutes to go with a flow_percent of 50 or less")
+    expect run_command(command, mistake.source) == refusal(mistake.message)
   })
 }
 
