@@ -98,3 +98,11 @@ pub const thrifty = setting("thrifty", chlorine: 1.8, ph: 7.5, bands: (3.0, 0.6)
 
 // Neither of its controllers ever asks for a pump.
 pub const resting = setting("resting", chlorine: 0.0, ph: 14.0)
+
+// Trials for the example's pool.
+pub const hard_days: List<Text> = [
+  `{"name": "gala", "visitors_percent": 55, `
+    + `"extra_visitors": [{"from": "16:00", "to": "17:30", "count": 130, "zone": "shallow"}]}`,
+  `{"name": "dirty filter", "flow_percent": 60, "extra_stops": [{"from": "14:00", "to": "14:30"}]}`,
+  `{"name": "heatwave", "sun_percent": 160}`,
+]
