@@ -66,7 +66,7 @@ pub data SettingEntry is Json {
   boosts: List<PeriodEntry>?,
 }
 
-pub data TuningEntry is Json { target: F64, band: F64? }
+pub data TuningEntry is Json { target: F64, band: F64?, reset_minutes: Int? = none }
 pub data PeriodEntry is Json { from: Text, to: Text }
 
 // The bands are the chlorine's and the pH's. Without them, both controllers are on/off.

@@ -12,9 +12,21 @@ pub fn refusal(message: Str) -> CommandResult {
 }
 
 test "example prints the scenario, and --help the usage" with scenarios {
+  usage = """
+    usage: pool-trainer COMMAND
+    Steps chlorine and pH through a pool's day, to show how its two dosing controllers behave.
+      example            print a scenario to start from
+      compare FILE       rank the scenario's settings
+      stress FILE        rank them by how they hold in the scenario's trials
+      show FILE SETTING  explain one setting's day
+      csv FILE SETTING   print each minute of that day as CSV
+      -h, --help
+
+    """
+
   with_tool(() => {
     expect run_command("example") == CommandResult { stdout: scenario_file.example }
-    expect run_command("--help").stdout.contains("usage")
+    expect run_command("--help") == CommandResult { stdout: usage }
   })
 }
 

@@ -192,3 +192,29 @@ test "csv has a boost's minutes as chlorine doses, except in a trial's stop" wit
     }
   })
 }
+
+test "csv has a broken pump's boost on both sides of a stop, and quotes a comma" with scenarios {
+  source = scenario_text(
+    one_zone_pool,
+    settings: [setting("idle", chlorine: 2.0, ph: 7.4).boosted([("10:00", "10:06")])],
+    edits: [
+      (`"06:00"`, `"08:00"`),
+      (`"pool"`, `"main, deep"`),
+      (`"rates"`, `"circulation_stops": [{"from": "10:02", "to": "10:04"}], "rates"`),
+    ],
+  )
+
+  var stdout = "day,time,open,circulating,pump,held,sensor chlorine,sensor pH,"
+  stdout += "\"chlorine in main, deep\",\"pH in main, deep\"\n"
+  for minute in 8 * 60..=32 * 60 {
+    time = "{(minute / 60 % 24).zero_pad(2)}:{(minute % 60).zero_pad(2)}"
+    open = if "08:00" <= time <= "18:00" { "yes" } else { "no" }
+    circulating = if "10:02" <= time < "10:04" { "no" } else { "yes" }
+    pump = if "10:00" <= time < "10:06" and circulating == "yes" { "chlorine" } else { "" }
+    stdout += "{minute / 1440 + 1},{time},{open},{circulating},{pump},,2.000,7.400,2.000,7.400\n"
+  }
+
+  with_tool(() => {
+    expect run_command("csv - idle", source) == CommandResult { stdout }
+  })
+}

@@ -27,6 +27,10 @@ const mistakes: List<Mistake> = [
     message: "trials[1]: needs delay_minutes to go with a flow_percent of 50 or less",
   },
   Mistake {
+    source: scenario_text(settings: [steady, steady], trials: []),
+    message: `settings: two are named "steady"`,
+  },
+  Mistake {
     source: scenario_text(settings: [
       steady,
       steady.named("school").boosted([("09:40", "09:45"), ("10:25", "10:75")]),

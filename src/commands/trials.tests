@@ -1,6 +1,6 @@
 // Running one trial with --trial, and leaving the trials out without it.
 import server/scenarios { CommandResult, run_command }
-import ../inputs { hard_days, scenario_text }
+import ../inputs { hard_days, scenario_text, steady, thrifty }
 import ../main { refusal, with_tool }
 
 const dirty_filter_report: Str = embed "../golden/dirty-filter.txt"
@@ -70,5 +70,19 @@ test "an unknown trial exits with 2, and lists the trials" with scenarios {
 
     expect run_command(arguments, scenario_text(trials: []))
       == refusal("no trial is named \"{name}\" (the scenario has no trials)")
+  })
+}
+
+test "an unknown trial is reported before an unknown setting" with scenarios {
+  command = each("show", "csv")
+  source = scenario_text(settings: [thrifty, steady.named("eager")], trials: [
+    `{"name": "empty", "visitors_percent": 0}`,
+  ])
+
+  with_tool(() => {
+    expect run_command("{command} - stedy --trial gala", source)
+      == refusal(`no trial is named "gala" (the scenario has empty)`)
+    expect run_command("{command} - stedy --trial empty", source)
+      == refusal(`no setting is named "stedy" (the scenario has thrifty, eager)`)
   })
 }

@@ -1,6 +1,6 @@
 // The warnings that compare, stress and show print.
 import server/scenarios { CommandResult, run_command }
-import ../inputs { SettingEntry, scenario_text, steady, thrifty }
+import ../inputs { SettingEntry, TuningEntry, scenario_text, steady, thrifty }
 import ../main { with_tool }
 
 // A trial that adds one group in the shallow end.
@@ -12,6 +12,8 @@ fn swim_trial(name: Str, from: Str, to: Str, count: Int) -> Text {
 const late = swim_trial("late", "21:00", "22:30", 120)
 
 const late_report: Str = embed "../golden/late-swim.txt"
+const lunch_gap_report: Str = embed "../golden/lunch-gap.txt"
+const empty_lunch_gap_report: Str = embed "../golden/lunch-gap-empty.txt"
 
 // The example, with tests of 2.0 mg/L in every zone at opening.
 const tested_at_opening = scenario_text(edits: [
@@ -29,6 +31,22 @@ const around_the_tests: List<SettingEntry> = [
   steady.named("starts then").boosted([("07:00", "07:02")]),
   cut_short,
 ]
+
+const eager = SettingEntry {
+  name: "eager",
+  chlorine: TuningEntry { target: 2.0, band: 1.5, reset_minutes: 15 },
+  ph: TuningEntry { target: 7.4, band: 0.4, reset_minutes: 15 },
+  priority: "acid",
+  boosts: none,
+}
+
+// The example's all-day group swims through a minute's closure, and thrifty is boosted at the
+// tests.
+const lunch_gap = scenario_text(
+  settings: [thrifty.boosted([("04:55", "05:05")]), eager],
+  trials: [`{"name": "empty", "visitors_percent": 0}`],
+  edits: [(`"to": "21:00" }]`, `"to": "12:00" }, { "from": "12:01", "to": "21:00" }]`)],
+)
 
 test "stress warns of the trials in which people swim outside opening hours" with scenarios {
   source = scenario_text(settings: [steady], trials: [
@@ -157,5 +175,39 @@ test "stress prints both warnings once, as one paragraph" with scenarios {
 
   with_tool(() => {
     expect run_command("stress -", source) == CommandResult { exit_code: 1, stdout }
+  })
+}
+
+test "compare prints both warnings as one paragraph, though no setting passes" with scenarios {
+  stdout = """
+    From day 1 05:00 to day 2 07:00.
+    Limits: chlorine 1 to 3 mg/L, pH 7.2 to 7.6.
+
+    Setting  Verdict  In limits  Outside  Unseen  Chlorine     Acid  Recovery
+    thrifty  FAIL         85.6%    2h01m   2h01m   29.00 L  11.60 L  1h45m early
+    eager    FAIL         75.6%    3h25m   2h28m   38.80 L  20.20 L  MISSED
+
+    In limits: the share of opening hours with every zone within the limits.
+    Unseen: the part of the time outside them when the sensor showed nothing wrong.
+    Recovery: the tightest one before any opening.
+
+    Warning: people swim outside opening hours, when the water isn't judged (as entered).
+    Warning: the run starts partway through a boost, so day 1 gets only part of it (thrifty).
+
+    No setting passes.
+
+    """
+
+  with_tool(() => {
+    expect run_command("compare -", lunch_gap) == CommandResult { exit_code: 1, stdout }
+  })
+}
+
+test "show prints both warnings, and only the boost's in a trial with no swimmers" with scenarios {
+  with_tool(() => {
+    expect run_command("show - thrifty", lunch_gap)
+      == CommandResult { exit_code: 1, stdout: lunch_gap_report }
+    expect run_command("show - thrifty --trial empty", lunch_gap)
+      == CommandResult { stdout: empty_lunch_gap_report }
   })
 }
