@@ -105,9 +105,9 @@ fn strips(plan: Scenario, snapshots: [Snapshot]) -> Text {
     mark_strip("No flow", "x", snapshots, snapshot => not plan.is_circulating(snapshot.minute)),
     bar_strip("Visitors", snapshots, snapshot => F64(plan.visitor_count(snapshot.minute))),
     bar_strip("Sun", snapshots, snapshot => plan.sun_loss_per_hour(snapshot.minute)),
-    mark_strip("Open", "━", snapshots, snapshot => plan.is_open(snapshot.minute)),
+    mark_strip("Open", "━", snapshots, snapshot => plan.is_open_at_moment(snapshot.minute)),
     mark_strip("Failing", "!", snapshots, snapshot => {
-      plan.is_open(snapshot.minute) and not verdict.is_pool_within(snapshot, plan.limits)
+      plan.is_open_at_moment(snapshot.minute) and not verdict.is_pool_within(snapshot, plan.limits)
     }),
   ]
 

@@ -1,4 +1,4 @@
-// Sums up each setting's day, and puts the settings in order.
+// Sums up each setting's run, and puts the settings in order.
 import ./pool { Pump }
 import ./recovery { Opening, Recovery }
 import ./scenario { Scenario, Setting }
@@ -8,20 +8,22 @@ import ./verdict { Verdict, keeps_limits_while_open }
 
 pub type Litres = Decimal(3)
 
-// Nine places hold a pump's rate as the operator wrote it, so equal amounts compare as equal.
-pub type Exact = Decimal(9)
+// An amount of chemical that's never rounded. Nine places hold a pump's hourly litres as the
+// operator wrote them, so equal amounts compare as equal.
+pub type ExactVolume = Decimal(9)
 
-fn hourly_litres(plan: Scenario, pump: Pump) -> Exact {
-  Exact.from_float(pool.litres_per_hour(plan, pump), :half_even)
+fn hourly_litres(plan: Scenario, pump: Pump) -> ExactVolume {
+  ExactVolume.from_float(pool.litres_per_hour(plan, pump), :half_even)
     else panic("a pump's rate has a limit")
 }
 
 // The volume is in sixtieths of a litre, since a minute's dose may not be a round number of litres.
-pub data Usage { run_minutes: Int, held_minutes: Int, sixtieths: Exact }
+pub data Usage { run_minutes: Int, held_minutes: Int, sixtieths: ExactVolume }
 
 // To the nearest millilitre, so this is for printing and not for comparing.
 pub fn Usage.litres(self) -> Litres {
-  Litres.from_ratio(@sixtieths.units, Exact(60).units, :half_even) else panic("it's no larger")
+  Litres.from_ratio(@sixtieths.units, ExactVolume(60).units, :half_even)
+    else panic("it's no larger")
 }
 
 fn usage_of(plan: Scenario, snapshots: [Snapshot], pump: Pump) -> Usage {
@@ -163,7 +165,7 @@ fn ranked(outcomes: [Outcome]) -> List<Outcome> {
 }
 
 // Better outcomes sort first.
-pub fn Outcome.rank(self) -> (Int, Exact, (Int, Int)) {
+pub fn Outcome.rank(self) -> (Int, ExactVolume, (Int, Int)) {
   (
     @verdict.outside_minutes,
     @chlorine.sixtieths + @acid.sixtieths,

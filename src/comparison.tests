@@ -6,7 +6,7 @@ import ./scenario_file
 import ./schedule { Period }
 import ./water { Reading, Water }
 
-fn outcome_of(name: Str, outside_minutes: Size, acid: Exact, overnight: Recovery) -> Outcome {
+fn outcome_of(name: Str, outside_minutes: Size, acid: ExactVolume, overnight: Recovery) -> Outcome {
   Outcome {
     setting: Setting { ..still_pool().settings[0], name },
     verdict: Verdict { open_minutes: 722, outside_minutes, unseen_minutes: 0 },
@@ -37,8 +37,8 @@ test "settings rank by time within limits, then chemical use, then recovery" {
 
 test "chemical use is the litres of both chemicals together" {
   best_first = [(2, 2), (4, 1), (1, 5)].map(((chlorine, acid)) => {
-    var outcome = outcome_of("{chlorine} and {acid}", 0, Exact(acid), :not_needed)
-    outcome.chlorine.sixtieths = Exact(chlorine) * 60
+    var outcome = outcome_of("{chlorine} and {acid}", 0, ExactVolume(acid), :not_needed)
+    outcome.chlorine.sixtieths = ExactVolume(chlorine) * 60
     outcome
   })
 

@@ -17,6 +17,8 @@ import ./warnings { starts_mid_boost, swims_while_closed, warns_of_boost, warns_
 // The rules for dosing are proved of `simulation.run`, so nothing else may step a pool.
 claim never uses pool.Pool.step except [simulation.run]
 
+// `--help` prints the comments on Command and Options, so to change one is to change the output.
+
 // Steps chlorine and pH through a pool's day, to show how its two dosing controllers behave.
 type Command =
   | example  // print a scenario to start from
@@ -72,7 +74,7 @@ fn in_trial(plan: Scenario, trial_name: Text?) -> Scenario {
 }
 
 fn compare(plan: Scenario) -> Output {
-  claim result.text == report.ranking(plan, comparison.compare(plan))
+  claim result.text == report.for_compare(plan, comparison.compare(plan))
   claim if swims_while_closed(plan) { warns_of_swimmers(result.text) }
   claim every setting in plan.settings {
     if starts_mid_boost(plan, setting) { warns_of_boost(result.text) }
@@ -85,13 +87,13 @@ fn compare(plan: Scenario) -> Output {
 
   outcomes = comparison.compare(plan)
   Output {
-    text: report.ranking(plan, outcomes),
+    text: report.for_compare(plan, outcomes),
     is_failing: comparison.recommended(outcomes) is none,
   }
 }
 
-fn stress_test(plan: Scenario) -> Output {
-  claim result.text == report.stress_ranking(plan, stress.standings(plan))
+fn stress(plan: Scenario) -> Output {
+  claim result.text == report.for_stress(plan, stress.standings(plan))
   claim if swims_while_closed(plan) { warns_of_swimmers(result.text) }
   claim every trial in plan.trials {
     if swims_while_closed(trials.scenario_for(plan, trial)) { warns_of_swimmers(result.text) }
@@ -107,7 +109,7 @@ fn stress_test(plan: Scenario) -> Output {
 
   standings = stress.standings(plan)
   Output {
-    text: report.stress_ranking(plan, standings),
+    text: report.for_stress(plan, standings),
     is_failing: stress.recommended(standings) is none,
   }
 }
@@ -130,7 +132,7 @@ fn show(plan: Scenario, name: Str, trial_name: Text?) -> Output {
   snapshots = simulation.run(plan, setting)
   outcome = comparison.summarize(plan, setting, snapshots)
   Output {
-    text: report.day(plan, outcome, snapshots, trial_name),
+    text: report.for_show(plan, outcome, snapshots, trial_name),
     is_failing: not outcome.verdict.passes(),
   }
 }
@@ -146,7 +148,7 @@ fn run(command: Command) -> Output {
   }
 
   claim if succeeds and command is :stress(file) {
-    any load(source) returned plan { source == file and result == stress_test(plan) }
+    any load(source) returned plan { source == file and result == stress(plan) }
   }
 
   claim if succeeds and command is :show(file, name, options) {
@@ -158,7 +160,7 @@ fn run(command: Command) -> Output {
   match command {
     :example => Output { text: scenario_file.example }
     :compare(file) => compare(load(file))
-    :stress(file) => stress_test(load(file))
+    :stress(file) => stress(load(file))
     :show(file, name, options) => show(in_trial(load(file), options.trial), name, options.trial)
     :csv(file, name, options) => export(in_trial(load(file), options.trial), name)
   }

@@ -1,4 +1,4 @@
-// The water in each zone, and what a minute of the day does to it.
+// The water in each zone, and what each minute does to it.
 import ./scenario { Scenario }
 import ./schedule { Minute }
 import ./transport { Transport }

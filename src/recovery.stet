@@ -46,7 +46,7 @@ pub fn openings(plan: Scenario, snapshots: [Snapshot]) -> List<Opening> {
 fn recovery_before(plan: Scenario, snapshots: [Snapshot], opening: Int) -> Recovery {
   if not is_pool_within(snapshots[opening], plan.limits) { return :missed }
   for step in reverse 0..opening {
-    if plan.admits(snapshots[step].minute) { break }
+    if plan.is_open_for_step(snapshots[step].minute) { break }
     if not is_pool_within(snapshots[step], plan.limits) { return :in_time(opening - step - 1) }
   }
 

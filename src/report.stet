@@ -11,7 +11,7 @@ import ./verdict { Verdict }
 import ./warnings
 import ./water { Level, Reading }
 
-pub fn ranking(plan: Scenario, outcomes: [Outcome]) -> Text {
+pub fn for_compare(plan: Scenario, outcomes: [Outcome]) -> Text {
   // The table has a row for each outcome, in the same order, with its name and its verdict.
   claim before unicode.format_table(rows) {
     rows.size == outcomes.size + 1 and every index, outcome in outcomes {
@@ -63,7 +63,7 @@ fn ranking_row(outcome: Outcome) -> List<Text> {
   ]
 }
 
-pub fn stress_ranking(plan: Scenario, standings: [Standing]) -> Text {
+pub fn for_stress(plan: Scenario, standings: [Standing]) -> Text {
   claim result.starts_with(standings_table(standings))
   claim match stress.recommended(standings) {
     some(best) =>
@@ -135,7 +135,7 @@ fn failure_row(plan: Scenario, setting_name: Str, run: Run) -> List<Text> {
   ]
 }
 
-// Whether a day's report closes with the words for a pass, or else with those for a fail.
+// Whether `show`'s report closes with the words for a pass, or else with those for a fail.
 pub spec fn ends_with_verdict(text: [u8], passes: Bool) -> Bool {
   if passes {
     text.ends_with("PASS: every zone stayed within the limits throughout opening hours.\n")
@@ -146,7 +146,7 @@ pub spec fn ends_with_verdict(text: [u8], passes: Bool) -> Bool {
 }
 
 // One setting's run in full.
-pub fn day(
+pub fn for_show(
   plan: Scenario,
   outcome: Outcome,
   snapshots: [Snapshot],
@@ -201,7 +201,7 @@ table priority_text(priority: Priority) -> Str {
 }
 
 fn extremes_section(plan: Scenario, snapshots: [Snapshot]) -> Text {
-  open = snapshots.filter(snapshot => plan.is_open(snapshot.minute))
+  open = snapshots.filter(snapshot => plan.is_open_at_moment(snapshot.minute))
   var rows: List<List<Text>> = [["While open", "Chlorine", "pH"]]
   for index, zone in plan.zones {
     rows.push(extremes_row(zone.name, open.map(snapshot => snapshot.zones[index])))

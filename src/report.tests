@@ -8,11 +8,11 @@ expect [0, 59, 60, 605].map(duration) == ["0m", "59m", "1h00m", "10h05m"]
 
 test "a pool that never closes has no recovery to report" {
   plan = Scenario { ..still_pool(), opening_hours: [period("00:00", "24:00")] }
-  expect ranking(plan, comparison.compare(plan)).lines()[4]
+  expect for_compare(plan, comparison.compare(plan)).lines()[4]
     == "plain    PASS        100.0%       0m      0m    0.00 L  0.00 L  never closes"
 }
 
-test "a day's report names the breach, the pumps' work and the recoveries" {
+test "show's report names the breach, the pumps' work and the recoveries" {
   plan = still_pool()
   var snapshots = run_with(Reading { chlorine: 2.0, ph: 7.7 }, 19 * 60, 21 * 60 - 1)
   for step in 0..30 {
@@ -20,7 +20,7 @@ test "a day's report names the breach, the pumps' work and the recoveries" {
   }
 
   for step in 30..40 { snapshots[step].action = Action { running: :acid } }
-  text = day(plan, comparison.summarize(plan, plan.settings[0], snapshots), snapshots)
+  text = for_show(plan, comparison.summarize(plan, plan.settings[0], snapshots), snapshots)
   expect text.starts_with("Setting: plain\nChlorine: target 2, on/off.\npH: target 7.4, on/off.\n")
   expect text.cut_text("\n\nWhile open").1 == """
       Chlorine        pH
@@ -47,10 +47,10 @@ test "a day's report names the breach, the pumps' work and the recoveries" {
 expect tuning_text(Tuning { target: 10, band: 1.5, reset_minutes: 90 })
   == "target 10, band 1.5, reset 1h30m"
 
-test "a day's report has the chart, and takes its extremes from opening hours alone" {
+test "show's report has the chart, and takes its extremes from opening hours alone" {
   plan = still_pool()
   snapshots = run_with(Reading { chlorine: 9.0, ph: 7.4 }, 21 * 60, 22 * 60)
-  text = day(plan, comparison.summarize(plan, plan.settings[0], snapshots), snapshots)
+  text = for_show(plan, comparison.summarize(plan, plan.settings[0], snapshots), snapshots)
   expect text.contains(chart.draw(plan, snapshots))
   expect text.contains("\ndeep        2.000 to 2.000  7.400 to 7.400\n")
 }
@@ -58,7 +58,7 @@ test "a day's report has the chart, and takes its extremes from opening hours al
 expect Priority.all.map(priority => "{priority_text(priority)}")
   == ["chlorine goes first", "acid goes first", "they take turns"]
 
-test "a day's report lists the boosts as written, in order, even if they overlap" {
+test "show's report lists the boosts as written, in order, even if they overlap" {
   var plan = still_pool()
   plan.settings[0].boosts = [
     period("22:00", "24:00"),
@@ -66,7 +66,7 @@ test "a day's report lists the boosts as written, in order, even if they overlap
     period("3:10", "3:10"),
   ]
   snapshots = run_with(fixtures.ideal, 0, 0)
-  text = day(plan, comparison.summarize(plan, plan.settings[0], snapshots), snapshots)
+  text = for_show(plan, comparison.summarize(plan, plan.settings[0], snapshots), snapshots)
   expect text.lines()[3..6] == [
     "When both pumps are due, they take turns.",
     "Boosts: 22:00 to 00:00, 03:00 to 03:30, 03:10 to 03:10.",

@@ -1,7 +1,7 @@
-// What the operator enters: the pool, its day, and the settings to compare.
+// What the operator enters: the pool, its daily timetable, the settings to compare and the trials.
 //
-// The ranges on numbers are far wider than any real pool needs. They catch a slip of sign or of
-// unit, and keep the arithmetic finite.
+// The ranges on numbers are far wider than any real pool needs. They catch a slip of sign and keep
+// the arithmetic finite, but a slip of unit can pass: acid of 1,000 mol/L is accepted.
 import format { Flat }
 import json { Json }
 import math { pi }
@@ -156,11 +156,16 @@ pub fn Scenario.sun_loss_per_hour(self, minute: Minute) -> F64 {
   sunlight.peak_loss_per_hour * (pi * progress).sin()
 }
 
+// Whether the pool is open for the step that begins at this minute.
+pub fn Scenario.is_open_for_step(self, minute: Int) -> Bool {
+  @opening_hours.any(hours => hours.covers(minute))
+}
+
 // Opening hours include the moment that the doors open, and the moment that they close.
-pub fn Scenario.is_open(self, minute: Minute) -> Bool {
+pub fn Scenario.is_open_at_moment(self, minute: Minute) -> Bool {
   claim result == any hours in @opening_hours { is_between(hours.from, minute, hours.to) }
 
-  @admits(minute) or @admits(minute - 1)
+  @is_open_for_step(minute) or @is_open_for_step(minute - 1)
 }
 
 spec fn is_between(from: ClockTime, minute: Int, to: ClockTime) -> Bool {
@@ -177,10 +182,5 @@ pub fn Scenario.opens_at(self, minute: Minute) -> Bool {
   spec begins = any hours in @opening_hours { hours.from.minute == minute % 1440 }
   claim result == (begins and every hours in @opening_hours { not hours.covers(minute - 1) })
 
-  @admits(minute) and not @admits(minute - 1)
-}
-
-// Whether the pool is open for the step that begins at this minute.
-pub fn Scenario.admits(self, minute: Int) -> Bool {
-  @opening_hours.any(hours => hours.covers(minute))
+  @is_open_for_step(minute) and not @is_open_for_step(minute - 1)
 }

@@ -22,7 +22,7 @@ fn row(plan: Scenario, snapshot: Snapshot) -> List<Text> {
   var cells: List<Text> = [
     "{schedule.day_number(snapshot.minute)}",
     "{schedule.clock_time(snapshot.minute)}",
-    yes_or_no(plan.is_open(snapshot.minute)),
+    yes_or_no(plan.is_open_at_moment(snapshot.minute)),
     yes_or_no(plan.is_circulating(snapshot.minute)),
     snapshot.action.running?.name else "",
     snapshot.action.held?.name else "",

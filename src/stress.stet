@@ -1,5 +1,5 @@
 // Tries each setting as entered and in every trial, and puts the settings in order.
-import ./comparison { Exact, Outcome }
+import ./comparison { ExactVolume, Outcome }
 import ./scenario { Scenario, Setting, Trial }
 import ./simulation { Snapshot }
 import ./trials
@@ -118,7 +118,7 @@ fn ranked(unranked: [Standing]) -> List<Standing> {
   unranked.sorted_by(standing => standing.rank())
 }
 
-fn Standing.rank(self) -> (Bool, Int, Int, (Int, Exact, (Int, Int))) {
+fn Standing.rank(self) -> (Bool, Int, Int, (Int, ExactVolume, (Int, Int))) {
   (not @as_entered.verdict.passes(), @failed_runs(), @outside_minutes(), @as_entered.rank())
 }
 

@@ -4,7 +4,7 @@ import ./scenario { Tuning }
 import ./water
 
 // A made-up setting that was outside the limits for this long in each run, the first as entered.
-fn standing_of(name: Str, outside: [Size], litres: Exact) -> Standing {
+fn standing_of(name: Str, outside: [Size], litres: ExactVolume) -> Standing {
   runs = outside.map(outside_minutes => Run {
     name: "run",
     verdict: Verdict { open_minutes: 722, outside_minutes, unseen_minutes: 0 },

@@ -7,7 +7,7 @@ import ./water { Level, Reading }
 // The rule for passing, in the operator's terms. It says nothing of the sensor.
 pub spec fn keeps_limits_while_open(plan: Scenario, snapshots: [Snapshot]) -> Bool {
   every snapshot in snapshots {
-    if plan.is_open(snapshot.minute) {
+    if plan.is_open_at_moment(snapshot.minute) {
       every zone in snapshot.zones {
         plan.limits.chlorine.min <= zone.chlorine <= plan.limits.chlorine.max
           and plan.limits.ph.min <= zone.ph <= plan.limits.ph.max
@@ -22,10 +22,11 @@ spec fn keeps(reading: Reading, limits: Limits) -> Bool {
 }
 
 spec fn fails_at(plan: Scenario, snapshot: Snapshot) -> Bool {
-  plan.is_open(snapshot.minute) and snapshot.zones.any(zone => not keeps(zone, plan.limits))
+  plan.is_open_at_moment(snapshot.minute)
+    and snapshot.zones.any(zone => not keeps(zone, plan.limits))
 }
 
-pub fn is_in_range(value: Level, range: Range) -> Bool { range.min <= value <= range.max }
+fn is_in_range(value: Level, range: Range) -> Bool { range.min <= value <= range.max }
 
 fn is_within(reading: Reading, limits: Limits) -> Bool {
   is_in_range(reading.chlorine, limits.chlorine) and is_in_range(reading.ph, limits.ph)
@@ -46,13 +47,13 @@ pub fn Verdict.passes(self) -> Bool { @outside_minutes == 0 }
 
 pub fn judge(plan: Scenario, snapshots: [Snapshot]) -> Verdict {
   claim result.passes() == keeps_limits_while_open(plan, snapshots)
-  claim result.open_minutes == snapshots.count(snapshot => plan.is_open(snapshot.minute))
+  claim result.open_minutes == snapshots.count(snapshot => plan.is_open_at_moment(snapshot.minute))
   claim result.outside_minutes == snapshots.count(snapshot => fails_at(plan, snapshot))
   claim result.unseen_minutes
     == snapshots.count(snapshot => fails_at(plan, snapshot) and keeps(snapshot.shown, plan.limits))
   claim 0 <= result.unseen_minutes <= result.outside_minutes <= result.open_minutes
 
-  open = snapshots.filter(snapshot => plan.is_open(snapshot.minute))
+  open = snapshots.filter(snapshot => plan.is_open_at_moment(snapshot.minute))
   outside = open.filter(snapshot => not is_pool_within(snapshot, plan.limits))
   Verdict {
     open_minutes: open.size,
@@ -97,7 +98,7 @@ pub data Breach {
 
 // In the order that they began.
 pub fn breaches(plan: Scenario, snapshots: [Snapshot]) -> List<Breach> {
-  open = snapshots.filter(snapshot => plan.is_open(snapshot.minute))
+  open = snapshots.filter(snapshot => plan.is_open_at_moment(snapshot.minute))
   var found = List<Breach>()
   for zone in 0..plan.zones.size {
     for fault in Fault.all { found += breaches_of(open, plan.limits, zone, fault) }

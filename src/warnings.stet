@@ -61,12 +61,11 @@ pub fn for_every_run(plan: Scenario) -> Text {
   swimmers_line(names) + boost_line(plan, plan.settings)
 }
 
-// This goes by `admits`, since `is_open` would excuse the minute that follows closing.
 fn has_swimmers_while_closed(plan: Scenario) -> Bool {
   claim result == swims_while_closed(plan)
 
   for minute in 0..minutes_per_day {
-    if not plan.admits(minute) and plan.visitor_count(minute) > 0 { return true }
+    if not plan.is_open_for_step(minute) and plan.visitor_count(minute) > 0 { return true }
   }
 
   // Every later day is like the first.
@@ -99,7 +98,7 @@ pub proof fn no_swim_in_bad_water(plan: Scenario, snapshots: [Snapshot]) {
   claim if keeps_limits_while_open(plan, snapshots) {
     every snapshot in snapshots {
       if is_anyone_in(plan, snapshot.minute) {
-        plan.is_open(snapshot.minute) and verdict.is_pool_within(snapshot, plan.limits)
+        plan.is_open_at_moment(snapshot.minute) and verdict.is_pool_within(snapshot, plan.limits)
       }
     }
   }

@@ -96,9 +96,9 @@ test "every report warns exactly when the pump runs straight through the tests' 
 
   outcome = comparison.summarize(plan, setting, snapshots)
   reports = [
-    report.ranking(plan, [outcome]),
-    report.stress_ranking(plan, stress.standings(plan)),
-    report.day(plan, outcome, snapshots),
+    report.for_compare(plan, [outcome]),
+    report.for_stress(plan, stress.standings(plan)),
+    report.for_show(plan, outcome, snapshots),
   ]
 
   for text in reports {
