@@ -23,7 +23,7 @@ pub spec fn sensor_after(plan: Scenario, snapshots: [Snapshot]) -> Sensor? {
   earlier = snapshots[..snapshots.size - 1]
   before = try sensor_after(plan, earlier)
   if not plan.is_circulating(last.minute) { return before }
-  before.after_draw(try sample_of(try pool_after(plan, earlier), plan))
+  drawn(before, try sample_of(try pool_after(plan, earlier), plan))
 }
 
 // The controllers get the sensor's readings, whether the water circulates, and whether it's time
@@ -46,6 +46,8 @@ fn tested_pool(plan: Scenario) -> Pool? { Pool(plan) }
 fn settled_sensor(plan: Scenario) -> Sensor? { Sensor(plan.sensor, Pool(plan).sample(plan)) }
 
 fn sample_of(pool: Pool, plan: Scenario) -> Reading? { pool.sample(plan) }
+
+fn drawn(sensor: Sensor, sample: Reading) -> Sensor? { sensor.after_draw(sample) }
 
 fn stepped(pool: Pool, plan: Scenario, minute: Minute, pump: Pump?) -> Pool? {
   if pump is not none and not plan.is_circulating(minute) { return none }

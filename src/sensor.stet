@@ -47,7 +47,7 @@ pub fn Sensor.draw(edit self, sample: Reading) {
 }
 
 // The sensor one draw later, for claims, which can't call `draw` themselves.
-pub fn Sensor.after_draw(self, sample: Reading) -> Sensor? {
+pub fn Sensor.after_draw(self, sample: Reading) -> Sensor {
   var next = copy self
   next.draw(sample)
   next
@@ -59,7 +59,7 @@ pub fn Sensor.shown(self) -> Reading { Reading { chlorine: level(@chlorine), ph:
 pub proof fn a_new_sample_is_unseen(sensor: Sensor, a: Reading, b: Reading) {
   require sensor.delay_minutes > 0
 
-  claim if sensor.after_draw(a) returns some(one) and sensor.after_draw(b) returns some(other) {
+  claim if sensor.after_draw(a) returns one and sensor.after_draw(b) returns other {
     identical((one.chlorine, one.ph), (other.chlorine, other.ph))
   }
 }
