@@ -28,6 +28,37 @@ pub fn last_minute(plan: Scenario) -> Minute {
   days_later
 }
 
+// The water feeds the sensor, the sensor feeds the controllers, and their pumps feed the water.
+type DosingLoop { pool: Pool, sensor: Sensor, controllers: Controllers }
+
+fn DosingLoop.new(plan: Scenario, setting: Setting) -> DosingLoop {
+  pool = Pool(plan)
+  sensor = Sensor(plan.sensor, pool.sample(plan))
+  DosingLoop { pool, sensor, controllers: Controllers(setting) }
+}
+
+// Goes once round the loop. The run ends as its last minute begins, so that one has no dose.
+fn DosingLoop.step(
+  edit self,
+  plan: Scenario,
+  setting: Setting,
+  minute: Minute,
+  is_last: Bool,
+) -> Snapshot {
+  is_circulating = plan.is_circulating(minute)
+
+  // It's the circulation that drives the sampling line.
+  if is_circulating { @sensor.draw(@pool.sample(plan)) }
+  shown = @sensor.shown()
+  is_boosted = setting.is_boosted(minute)
+  action = if is_last { Action {} } else { @controllers.decide(shown, is_circulating, is_boosted) }
+  snapshot = Snapshot { minute, zones: @pool.readings(), shown, action }
+  @pool.step(plan, minute, action.running)
+  snapshot
+}
+
+// Steps the dosing loop through every minute. The rest of this function is its proof, and the
+// conditions that it names are defined below it.
 pub fn run(plan: Scenario, setting: Setting) -> List<Snapshot> {
   // No minute and no zone is left out.
   claim result.size == last_minute(plan) - plan.tested_at.minute + 1
@@ -44,109 +75,101 @@ pub fn run(plan: Scenario, setting: Setting) -> List<Snapshot> {
       or every stop in plan.circulation_stops { not stop.covers(snapshot.minute) }
   }
 
-  // Each zone's reading is of the pool's own water, which has had one step for each earlier minute,
-  // and no dose but those that are recorded.
-  claim every step in 0..result.size {
-    pool_after(plan, result[..step]) is some(pool) and result[step].zones == pool.readings()
-  }
-
-  // The reading that's recorded is the sampling line's, and the controllers know no other.
-  claim every step in 0..result.size {
-    sensor_after(plan, result[..step + 1]) is some(sensor) and result[step].shown == sensor.shown()
-  }
-
-  claim every step in 0..result.size - 1 {
-    controllers_after(plan, setting, result[..step + 1]) is some((_, action))
-      and result[step].action == action
-  }
-
-  // The run ends as its last minute begins, so that one has no dose to be charged for.
+  // The last minute has no dose to be charged for.
   claim result[result.size - 1].action == Action {}
 
-  // A pump rests when the sensor shows enough of its chemical, and is due when it shows far too
-  // little. In a boost, the chlorine pump runs regardless.
-  claim every snapshot in result[..result.size - 1] {
-    if plan.is_circulating(snapshot.minute) {
-      dosing.answers_the_sensor(
-        snapshot.action,
-        setting,
-        snapshot.shown,
-        setting.is_boosted(snapshot.minute),
-      )
-    }
-  }
+  // What's recorded is what each part of the loop gives when it's replayed on its own.
+  claim records_the_water(plan, result)
+  claim records_the_sensor(plan, result)
+  claim records_the_controllers(plan, setting, result, result.size - 1)
 
-  // No minute of a boost is missed while the water circulates.
-  claim every snapshot in result[..result.size - 1] {
-    every boost in setting.boosts {
-      if boost.covers(snapshot.minute) and plan.is_circulating(snapshot.minute) {
-        snapshot.action.running == :chlorine
-      }
-    }
-  }
+  // In every minute that can have a dose, the pumps do as the setting says.
+  claim every snapshot in result[..result.size - 1] { follows_the_sensor(plan, setting, snapshot) }
+  claim every snapshot in result[..result.size - 1] { keeps_the_boosts(plan, setting, snapshot) }
 
-  var pool = Pool(plan), controllers = Controllers(setting), snapshots = List<Snapshot>()
-  var sensor = Sensor(plan.sensor, pool.sample(plan))
-  end = last_minute(plan)
-  for minute in plan.tested_at.minute..end + 1 {
-    invariant pool.waters.size == plan.zones.size
-    invariant every snapshot in snapshots { snapshot.zones.size == plan.zones.size }
-    invariant pool_after(plan, snapshots) is some(replayed) and identical(replayed, pool)
-    invariant sensor_after(plan, snapshots) is some(replayed) and identical(replayed, sensor)
-
-    // The prover can guess this one, but without it a mistake here takes minutes to be reported.
-    invariant every step in 0..snapshots.size {
-      pool_after(plan, snapshots[..step]) is some(then_pool)
-        and snapshots[step].zones == then_pool.readings()
-        and sensor_after(plan, snapshots[..step + 1]) is some(then_sensor)
-        and snapshots[step].shown == then_sensor.shown()
-    }
-
+  var state = DosingLoop(plan, setting), snapshots = List<Snapshot>()
+  (start, end) = (plan.tested_at.minute, last_minute(plan))
+  for minute in start..end + 1 {
+    // Each part of the loop is just where its replay has got to, so the two take the same next
+    // step. The controllers sit out the last minute, though their replay doesn't.
+    invariant pool_after(plan, snapshots) is some(pool) and identical(pool, state.pool)
+    invariant sensor_after(plan, snapshots) is some(sensor) and identical(sensor, state.sensor)
     invariant minute > end
-      or (controllers_after(plan, setting, snapshots) is some((replayed, _))
-        and identical(replayed, controllers))
-    invariant every step in 0..min(snapshots.size, end - plan.tested_at.minute) {
-      controllers_after(plan, setting, snapshots[..step + 1]) is some((_, action))
-        and snapshots[step].action == action
-    }
+      or (controllers_after(plan, setting, snapshots) is some((controllers, _))
+        and identical(controllers, state.controllers))
 
-    invariant controllers.follows(setting)
+    // These tie the loop's parts to the zones and the tunings that the claims speak of.
+    invariant state.pool.waters.size == plan.zones.size
+    invariant state.controllers.follows(setting)
+
+    // The rest repeat the claims for the minutes so far, since a loop is proved a minute at a time.
+    // The prover can guess some of them, but then a mistake here takes minutes to be reported.
+    invariant every snapshot in snapshots { snapshot.zones.size == plan.zones.size }
+    invariant records_the_water(plan, snapshots)
+    invariant records_the_sensor(plan, snapshots)
+    invariant records_the_controllers(plan, setting, snapshots, min(snapshots.size, end - start))
     invariant every snapshot in snapshots {
-      if snapshot.minute < end and plan.is_circulating(snapshot.minute) {
-        dosing.answers_the_sensor(
-          snapshot.action,
-          setting,
-          snapshot.shown,
-          setting.is_boosted(snapshot.minute),
-        )
-      }
+      if snapshot.minute < end { follows_the_sensor(plan, setting, snapshot) }
     }
 
     invariant every snapshot in snapshots {
-      every boost in setting.boosts {
-        if snapshot.minute < end
-            and boost.covers(snapshot.minute)
-            and plan.is_circulating(snapshot.minute) {
-          snapshot.action.running == :chlorine
-        }
-      }
+      if snapshot.minute < end { keeps_the_boosts(plan, setting, snapshot) }
     }
 
-    is_circulating = plan.is_circulating(minute)
-
-    // It's the circulation that drives the sampling line.
-    if is_circulating { sensor.draw(pool.sample(plan)) }
-    shown = sensor.shown()
-    is_boosted = setting.is_boosted(minute)
-    action = if minute < end {
-      controllers.decide(shown, is_circulating, is_boosted)
-    } else {
-      Action {}
-    }
-
-    snapshots.push(Snapshot { minute, zones: pool.readings(), shown, action })
-    pool.step(plan, minute, action.running)
+    snapshots.push(state.step(plan, setting, minute, is_last: minute == end))
   }
 
   snapshots
+}
+
+// Each zone's reading is of the pool's own water, which has had one step for each earlier minute,
+// and no dose but those that are recorded.
+spec fn records_the_water(plan: Scenario, snapshots: [Snapshot]) -> Bool {
+  every step in 0..snapshots.size {
+    pool_after(plan, snapshots[..step]) is some(pool) and snapshots[step].zones == pool.readings()
+  }
+}
+
+// The reading that's recorded is the sampling line's.
+spec fn records_the_sensor(plan: Scenario, snapshots: [Snapshot]) -> Bool {
+  every step in 0..snapshots.size {
+    sensor_after(plan, snapshots[..step + 1]) is some(sensor)
+      and snapshots[step].shown == sensor.shown()
+  }
+}
+
+// In this many steps from the start, each action is what the controllers decided from the recorded
+// readings. They know no others.
+spec fn records_the_controllers(
+  plan: Scenario,
+  setting: Setting,
+  snapshots: [Snapshot],
+  steps: Int,
+) -> Bool {
+  every step in 0..steps {
+    controllers_after(plan, setting, snapshots[..step + 1]) is some((_, action))
+      and snapshots[step].action == action
+  }
+}
+
+// A pump rests when the sensor shows enough of its chemical, and is due when it shows far too
+// little. In a boost, the chlorine pump runs regardless.
+spec fn follows_the_sensor(plan: Scenario, setting: Setting, snapshot: Snapshot) -> Bool {
+  if plan.is_circulating(snapshot.minute) {
+    dosing.answers_the_sensor(
+      snapshot.action,
+      setting,
+      snapshot.shown,
+      setting.is_boosted(snapshot.minute),
+    )
+  }
+}
+
+// No minute of a boost is missed while the water circulates.
+spec fn keeps_the_boosts(plan: Scenario, setting: Setting, snapshot: Snapshot) -> Bool {
+  every boost in setting.boosts {
+    if boost.covers(snapshot.minute) and plan.is_circulating(snapshot.minute) {
+      snapshot.action.running == :chlorine
+    }
+  }
 }
