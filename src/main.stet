@@ -10,7 +10,7 @@ import ./scenario_file
 import ./simulation
 import ./spreadsheet
 import ./stress
-import ./trials
+import ./trials { Run }
 import ./verdict { keeps_limits_while_open }
 import ./warnings { starts_mid_boost, swims_while_closed, warns_of_boost, warns_of_swimmers }
 
@@ -53,21 +53,16 @@ fn find_setting(plan: Scenario, name: Str) -> Setting {
   fail BadInput { message: "no setting is named \"{name}\" (the scenario has {names})" }
 }
 
-// The scenario as entered, unless a trial is named.
-fn in_trial(plan: Scenario, trial_name: Text?) -> Scenario {
-  claim if trial_name is none { succeeds and identical(result, plan) }
-  claim if trial_name is some(name) { succeeds == plan.trials.any(trial => trial.name == name) }
-  claim if succeeds and trial_name is some(name) {
-    any trial in plan.trials {
-      trial.name == name and identical(result, trials.scenario_for(plan, trial))
-    }
+// The run as entered, unless a trial is named.
+fn find_run(plan: Scenario, options: Options) -> Run {
+  claim if options.trial is none { succeeds and result == :as_entered }
+  claim if options.trial is some(name) { succeeds == plan.trials.any(trial => trial.name == name) }
+  claim if succeeds and options.trial is some(name) {
+    result is :in_trial(trial) and trial.name == name and plan.trials.has(trial)
   }
 
-  name = trial_name else return plan
-  if plan.trials.first_where(trial => trial.name == name) is some(found) {
-    return trials.scenario_for(plan, found)
-  }
-
+  name = options.trial else return :as_entered
+  if plan.trials.first_where(trial => trial.name == name) is some(found) { return :in_trial(found) }
   names = plan.trials.map(trial => trial.name).join(", ")
   listed = if names.is_empty() { "no trials" } else { names }
   fail BadInput { message: "no trial is named \"{name}\" (the scenario has {listed})" }
@@ -114,34 +109,37 @@ fn stress(plan: Scenario) -> Output {
   }
 }
 
-// If a trial is named, the plan is that trial's scenario.
-fn show(plan: Scenario, name: Str, trial_name: Text?) -> Output {
-  claim succeeds == plan.settings.any(setting => setting.name == name)
-  claim if succeeds and swims_while_closed(plan) { warns_of_swimmers(result.text) }
-  claim if succeeds and starts_mid_boost(plan, find_setting(plan, name)) {
-    warns_of_boost(result.text)
+fn show(entered: Scenario, run: Run, name: Str) -> Output {
+  claim succeeds == run.scenario(entered).settings.any(setting => setting.name == name)
+  claim if succeeds and swims_while_closed(run.scenario(entered)) { warns_of_swimmers(result.text) }
+  claim if succeeds {
+    plan = run.scenario(entered)
+    if starts_mid_boost(plan, find_setting(plan, name)) { warns_of_boost(result.text) }
   }
 
   // The exit code and the closing words both follow the rule for passing.
   claim if succeeds {
+    plan = run.scenario(entered)
     passes = keeps_limits_while_open(plan, simulation.run(plan, find_setting(plan, name)))
     result.is_failing == not passes and report.ends_with_verdict(result.text, passes)
   }
 
+  plan = run.scenario(entered)
   setting = find_setting(plan, name)
   snapshots = simulation.run(plan, setting)
   outcome = comparison.summarize(plan, setting, snapshots)
   Output {
-    text: report.for_show(plan, outcome, snapshots, trial_name),
+    text: report.for_show(entered, run, outcome, snapshots),
     is_failing: not outcome.verdict.passes(),
   }
 }
 
-fn export(plan: Scenario, name: Str) -> Output {
+fn export(entered: Scenario, run: Run, name: Str) -> Output {
+  plan = run.scenario(entered)
   Output { text: spreadsheet.format(plan, simulation.run(plan, find_setting(plan, name))) }
 }
 
-fn run(command: Command) -> Output {
+fn execute(command: Command) -> Output {
   // A verdict is for the scenario in the file that was named, and is passed on unchanged.
   claim if succeeds and command is :compare(file) {
     any load(source) returned plan { source == file and result == compare(plan) }
@@ -153,7 +151,7 @@ fn run(command: Command) -> Output {
 
   claim if succeeds and command is :show(file, name, options) {
     any load(source) returned plan {
-      source == file and result == show(in_trial(plan, options.trial), name, options.trial)
+      source == file and result == show(plan, find_run(plan, options), name)
     }
   }
 
@@ -161,22 +159,28 @@ fn run(command: Command) -> Output {
     :example => Output { text: scenario_file.example }
     :compare(file) => compare(load(file))
     :stress(file) => stress(load(file))
-    :show(file, name, options) => show(in_trial(load(file), options.trial), name, options.trial)
-    :csv(file, name, options) => export(in_trial(load(file), options.trial), name)
+    :show(file, name, options) => {
+      plan = load(file)
+      show(plan, find_run(plan, options), name)
+    }
+    :csv(file, name, options) => {
+      plan = load(file)
+      export(plan, find_run(plan, options), name)
+    }
   }
 }
 
 fn main() -> u8 {
   // Unless it's lost, the command's output is all that's printed, and it sets the exit code.
-  claim every run(_) returned output {
+  claim every execute(_) returned output {
     result == 3
       or (result == if output.is_failing { 1 } else { 0 } and io.printed() == output.text.bytes)
   }
 
-  claim run never returned _ or result != 3 or io.with_stdout failed
+  claim execute never returned _ or result != 3 or io.with_stdout failed
 
   command = cli.read<Command>("pool-trainer") catch e { return cli.report(e) }
-  output = run(command) catch e {
+  output = execute(command) catch e {
     return io.report(2, "pool-trainer: {system.unquoted_line(e.message)}")
   }
 

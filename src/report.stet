@@ -6,9 +6,10 @@ import ./recovery { Recovery }
 import ./scenario { Priority, Range, Scenario, Tuning }
 import ./schedule { Period }
 import ./simulation { Snapshot }
-import ./stress { Run, Standing }
+import ./stress { RunResult, Standing }
+import ./trials { Run }
 import ./verdict { Verdict }
-import ./warnings
+import ./warnings { starts_mid_boost, swims_while_closed, warns_of_boost, warns_of_swimmers }
 import ./water { Level, Reading }
 
 pub fn for_compare(plan: Scenario, outcomes: [Outcome]) -> Text {
@@ -44,7 +45,7 @@ pub fn for_compare(plan: Scenario, outcomes: [Outcome]) -> Text {
     In limits: the share of opening hours with every zone within the limits.
     Unseen: the part of the time outside them when the sensor showed nothing wrong.
     Recovery: the tightest one before any opening.
-    {as_paragraph(warnings.for_run(plan, scenario.as_entered, plan.settings))}
+    {as_paragraph(warnings.lines(plan, [:as_entered], plan.settings))}
     {advice}
 
     """
@@ -76,7 +77,7 @@ pub fn for_stress(plan: Scenario, standings: [Standing]) -> Text {
     none => "No setting passes every run."
   }
 
-  warning_lines = as_paragraph(warnings.for_every_run(plan))
+  warning_lines = as_paragraph(warnings.lines(plan, trials.every_run(plan), plan.settings))
   "{standings_table(standings)}{failures_section(plan, standings)}{warning_lines}\n{advice}\n"
 }
 
@@ -104,7 +105,7 @@ fn standing_row(standing: Standing) -> List<Text> {
   [
     standing.as_entered.setting.name,
     pass_or_fail(standing.passes()),
-    "{standing.runs.size - standing.failed_runs()} of {standing.runs.size}",
+    "{standing.results.size - standing.failed_runs()} of {standing.results.size}",
     duration(standing.outside_minutes()),
     volume(standing.as_entered.chlorine.litres()),
     volume(standing.as_entered.acid.litres()),
@@ -116,19 +117,19 @@ fn failures_section(plan: Scenario, standings: [Standing]) -> Text {
   if standings.all(standing => standing.passes()) { return "" }
   var rows: List<List<Text>> = [["Setting", "Fails", "Outside", "From", "Zone", "Fault"]]
   for standing in standings {
-    failed = standing.runs.filter(run => not run.verdict.passes())
-    rows += failed.map(run => failure_row(plan, standing.as_entered.setting.name, run))
+    failed = standing.results.filter(tried => not tried.verdict.passes())
+    rows += failed.map(tried => failure_row(plan, standing.as_entered.setting.name, tried))
   }
 
   "\n{unicode.format_table(rows, [:left, :left, :right])}"
 }
 
-fn failure_row(plan: Scenario, setting_name: Str, run: Run) -> List<Text> {
-  breach = run.first_breach else panic("a run that fails has a breach")
+fn failure_row(plan: Scenario, setting_name: Str, failed: RunResult) -> List<Text> {
+  breach = failed.first_breach else panic("a run that fails has a breach")
   [
     setting_name,
-    run.name,
-    duration(run.verdict.outside_minutes),
+    failed.run.name(),
+    duration(failed.verdict.outside_minutes),
     schedule.describe(breach.first),
     plan.zones[breach.zone].name,
     breach.fault.label,
@@ -146,31 +147,29 @@ pub spec fn ends_with_verdict(text: [u8], passes: Bool) -> Bool {
 }
 
 // One setting's run in full.
-pub fn for_show(
-  plan: Scenario,
-  outcome: Outcome,
-  snapshots: [Snapshot],
-  trial_name: Text? = none,
-) -> Text {
+pub fn for_show(entered: Scenario, run: Run, outcome: Outcome, snapshots: [Snapshot]) -> Text {
   claim ends_with_verdict(result, outcome.verdict.passes())
+  claim if swims_while_closed(run.scenario(entered)) { warns_of_swimmers(result) }
+  claim if starts_mid_boost(entered, outcome.setting) { warns_of_boost(result) }
 
+  plan = run.scenario(entered)
   sections = [
-    setting_section(plan, outcome, trial_name),
+    setting_section(plan, run, outcome),
     chart.draw(plan, snapshots),
     extremes_section(plan, snapshots),
     breaches_section(plan, snapshots),
     pumps_section(outcome),
     recovery_section(outcome),
-    warnings.for_run(plan, trial_name else scenario.as_entered, [outcome.setting]),
+    warnings.lines(entered, [run], [outcome.setting]),
     verdict_section(outcome.verdict),
   ]
 
   sections.filter(section => not section.is_empty()).join("\n")
 }
 
-fn setting_section(plan: Scenario, outcome: Outcome, trial_name: Text?) -> Text {
+fn setting_section(plan: Scenario, run: Run, outcome: Outcome) -> Text {
   setting = outcome.setting
-  trial_line = if trial_name is some(name) { "\nTrial: {name}" } else { "" }
+  trial_line = if run is :in_trial(trial) { "\nTrial: {trial.name}" } else { "" }
   """
     Setting: {setting.name}{trial_line}
     Chlorine: {tuning_text(setting.chlorine)}.

@@ -20,7 +20,8 @@ test "show's report names the breach, the pumps' work and the recoveries" {
   }
 
   for step in 30..40 { snapshots[step].action = Action { running: :acid } }
-  text = for_show(plan, comparison.summarize(plan, plan.settings[0], snapshots), snapshots)
+  text =
+    for_show(plan, :as_entered, comparison.summarize(plan, plan.settings[0], snapshots), snapshots)
   expect text.starts_with("Setting: plain\nChlorine: target 2, on/off.\npH: target 7.4, on/off.\n")
   expect text.cut_text("\n\nWhile open").1 == """
       Chlorine        pH
@@ -50,7 +51,8 @@ expect tuning_text(Tuning { target: 10, band: 1.5, reset_minutes: 90 })
 test "show's report has the chart, and takes its extremes from opening hours alone" {
   plan = still_pool()
   snapshots = run_with(Reading { chlorine: 9.0, ph: 7.4 }, 21 * 60, 22 * 60)
-  text = for_show(plan, comparison.summarize(plan, plan.settings[0], snapshots), snapshots)
+  text =
+    for_show(plan, :as_entered, comparison.summarize(plan, plan.settings[0], snapshots), snapshots)
   expect text.contains(chart.draw(plan, snapshots))
   expect text.contains("\ndeep        2.000 to 2.000  7.400 to 7.400\n")
 }
@@ -66,7 +68,8 @@ test "show's report lists the boosts as written, in order, even if they overlap"
     period("3:10", "3:10"),
   ]
   snapshots = run_with(fixtures.ideal, 0, 0)
-  text = for_show(plan, comparison.summarize(plan, plan.settings[0], snapshots), snapshots)
+  text =
+    for_show(plan, :as_entered, comparison.summarize(plan, plan.settings[0], snapshots), snapshots)
   expect text.lines()[3..6] == [
     "When both pumps are due, they take turns.",
     "Boosts: 22:00 to 00:00, 03:00 to 03:30, 03:10 to 03:10.",

@@ -154,7 +154,7 @@ test "the largest pumps can flood the smallest pool for the longest run" {
   expect snapshots.all(snapshot => -9.0 < snapshot.zones[0].ph < 23.0)
   outcome = comparison.summarize(plan, plan.settings[0], snapshots)
   expect outcome.chlorine.litres() + outcome.acid.litres() == 1_919_833.333
-  expect report.for_show(plan, outcome, snapshots).contains("\nFAIL: ")
+  expect report.for_show(plan, :as_entered, outcome, snapshots).contains("\nFAIL: ")
 }
 
 // The tolerances are about what a poolside photometer can tell apart.
@@ -233,7 +233,7 @@ test "any scenario that's accepted can be run and printed" (drawn: SmallScenario
   outcome = comparison.summarize(plan, plan.settings[0], snapshots)
   figures = report.for_compare(plan, [outcome]).lines()[4].trim_prefix(outcome.setting.name)
   expect (figures.words().get(1) == "100.0%") == outcome.verdict.passes()
-  expect report.for_show(plan, outcome, snapshots).contains("\nOutside from")
+  expect report.for_show(plan, :as_entered, outcome, snapshots).contains("\nOutside from")
     != outcome.verdict.passes()
   expect spreadsheet.format(plan, snapshots).lines().size == snapshots.size + 1
 }
@@ -256,10 +256,11 @@ test "any trial is refused by its place, or gives a scenario that's accepted and
   expect scenario_file.parse(json.encode(changed)) == Scenario { ..changed, days: 1 }
   snapshots = first_run(changed)
   outcome = comparison.summarize(changed, plan.settings[0], snapshots)
-  expect report.for_show(changed, outcome, snapshots).contains("\nOutside from")
+  expect report.for_show(plan, :in_trial(plan.trials[0]), outcome, snapshots)
+      .contains("\nOutside from")
     != outcome.verdict.passes()
 
   standings = stress.standings(plan)
-  expect standings[0].runs[1].verdict == outcome.verdict
+  expect standings[0].results[1].verdict == outcome.verdict
   expect report.for_stress(plan, standings).contains("  Fails  ") != standings[0].passes()
 }

@@ -1,8 +1,8 @@
 // Tries each setting as entered and in every trial, and puts the settings in order.
 import ./comparison { ExactVolume, Outcome }
-import ./scenario { Scenario, Setting, Trial }
+import ./scenario { Scenario, Setting }
 import ./simulation { Snapshot }
-import ./trials
+import ./trials { Run }
 import ./verdict { Breach, Verdict, keeps_limits_while_open }
 
 // The rule for passing every run, in the operator's terms. The limits and the opening hours are
@@ -14,53 +14,65 @@ pub spec fn holds_in_every_run(plan: Scenario, setting: Setting) -> Bool {
   }
 }
 
-pub data Run { name: Text, verdict: Verdict, first_breach: Breach? }
+pub data RunResult { run: Run, verdict: Verdict, first_breach: Breach? }
 
-fn Run.new(name: Str, plan: Scenario, snapshots: [Snapshot]) -> Run {
-  claim result.name == name and result.verdict == verdict.judge(plan, snapshots)
+fn RunResult.new(run: Run, plan: Scenario, snapshots: [Snapshot]) -> RunResult {
+  claim result.run == run and result.verdict == verdict.judge(plan, snapshots)
 
-  Run {
-    name,
+  RunResult {
+    run,
     verdict: verdict.judge(plan, snapshots),
     first_breach: verdict.breaches(plan, snapshots).first(),
   }
 }
 
-fn run_trial(plan: Scenario, setting: Setting, trial: Trial) -> Run {
+fn try_run(entered: Scenario, setting: Setting, run: Run) -> RunResult {
   claim result.verdict.passes()
-    == keeps_limits_while_open(plan, simulation.run(trials.scenario_for(plan, trial), setting))
+    == keeps_limits_while_open(entered, simulation.run(run.scenario(entered), setting))
 
-  changed = trials.scenario_for(plan, trial)
-  Run(trial.name, changed, simulation.run(changed, setting))
+  plan = run.scenario(entered)
+  RunResult(run, plan, simulation.run(plan, setting))
 }
 
-// How one setting fared. The first run is the one as entered, and the trials follow in order.
-pub data Standing { as_entered: Outcome, runs: List<Run> }
+// How one setting fared, with a result for each of `trials.every_run`.
+pub data Standing { as_entered: Outcome, results: List<RunResult> }
 
-pub fn Standing.failed_runs(self) -> Int { @runs.count(run => not run.verdict.passes()) }
+pub fn Standing.failed_runs(self) -> Int { @results.count(tried => not tried.verdict.passes()) }
 
-pub fn Standing.passes(self) -> Bool { @runs.all(run => run.verdict.passes()) }
+pub fn Standing.passes(self) -> Bool { @results.all(tried => tried.verdict.passes()) }
 
-pub fn Standing.outside_minutes(self) -> Int { @runs.sum(run => run.verdict.outside_minutes) }
+pub fn Standing.outside_minutes(self) -> Int {
+  @results.sum(tried => tried.verdict.outside_minutes)
+}
 
 fn try_setting(plan: Scenario, setting: Setting) -> Standing {
   // The run as entered is the one that `compare` makes, and each trial gets a run of its own.
   claim result.as_entered == comparison.summarize(plan, setting, simulation.run(plan, setting))
-  claim result.runs.size == plan.trials.size + 1
-  claim result.runs[0].verdict == result.as_entered.verdict
+  claim result.results.size == plan.trials.size + 1
+  claim result.results[0].verdict == result.as_entered.verdict
   claim every index, trial in plan.trials {
     changed = trials.scenario_for(plan, trial)
-    result.runs[index + 1].name == trial.name
-      and result.runs[index + 1].verdict == verdict.judge(changed, simulation.run(changed, setting))
+    result.results[index + 1].run == :in_trial(trial)
+      and result.results[index + 1].verdict
+        == verdict.judge(changed, simulation.run(changed, setting))
   }
 
   claim if result.passes() { result.as_entered.verdict.passes() }
   claim result.passes() == holds_in_every_run(plan, setting)
 
+  // The run as entered is needed for the outcome too, and is simulated only once.
   snapshots = simulation.run(plan, setting)
-  var runs: List<Run> = [Run(scenario.as_entered, plan, snapshots)]
-  runs += plan.trials.map(trial => run_trial(plan, setting, trial))
-  Standing { as_entered: comparison.summarize(plan, setting, snapshots), runs }
+  results = trials.every_run(plan).map(run => {
+    if run is :as_entered { RunResult(run, plan, snapshots) } else { try_run(plan, setting, run) }
+  })
+
+  // This lines the results up with the trials, which makes the last claim quick to prove.
+  prove every index, trial in plan.trials {
+    results[index + 1].verdict.passes()
+      == keeps_limits_while_open(plan, simulation.run(trials.scenario_for(plan, trial), setting))
+  }
+
+  Standing { as_entered: comparison.summarize(plan, setting, snapshots), results }
 }
 
 // A pass as entered counts first, then failed runs, then time outside, and then `compare`'s order.

@@ -1,12 +1,12 @@
 import ./comparison { Usage }
 import ./fixtures { period, still_pool, visit, with_lesson }
-import ./scenario { Tuning }
+import ./scenario { Trial, Tuning }
 import ./water
 
 // A made-up setting that was outside the limits for this long in each run, the first as entered.
 fn standing_of(name: Str, outside: [Size], litres: ExactVolume) -> Standing {
-  runs = outside.map(outside_minutes => Run {
-    name: "run",
+  results = outside.map(outside_minutes => RunResult {
+    run: :as_entered,
     verdict: Verdict { open_minutes: 722, outside_minutes, unseen_minutes: 0 },
     first_breach: none,
   })
@@ -16,12 +16,12 @@ fn standing_of(name: Str, outside: [Size], litres: ExactVolume) -> Standing {
   Standing {
     as_entered: Outcome {
       setting,
-      verdict: runs[0].verdict,
+      verdict: results[0].verdict,
       chlorine: usage,
       acid: usage,
       openings: [],
     },
-    runs,
+    results,
   }
 }
 
@@ -73,10 +73,10 @@ test "a trial changes no other run" {
 
   alone = standings(Scenario { ..with_lesson(swimmers: 30), trials: [mild] })[0]
   together = standings(Scenario { ..with_lesson(swimmers: 30), trials: [harsh, mild] })[0]
-  expect together.runs.map(run => run.name) == ["as entered", "harsh", "mild"]
+  expect together.results.map(tried => tried.run.name()) == ["as entered", "harsh", "mild"]
   expect alone.passes() and together.failed_runs() == 1
   expect together.as_entered == alone.as_entered
-  expect [together.runs[0], together.runs[2]] == alone.runs
+  expect [together.results[0], together.results[2]] == alone.results
 }
 
 // Undosed, 2 mg/L decays to 1 in 169½ hours, during the last night. A week's run lasts 170 hours.
@@ -86,6 +86,6 @@ test "a setting that fails only in the last minute of a week isn't recommended" 
   plan.settings[0].chlorine.target = 0
   ranking = standings(plan)
   expect ranking[0].outside_minutes() == 1
-  expect ranking[0].runs[1].first_breach?.first == 7 * 1440 + 8 * 60
+  expect ranking[0].results[1].first_breach?.first == 7 * 1440 + 8 * 60
   expect recommended(ranking) is none
 }

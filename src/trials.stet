@@ -1,6 +1,37 @@
-// Changes a scenario as one of its trials says.
+// The runs that a scenario calls for, and how a trial changes the scenario for its own run.
 import ./scenario { Amount, Percent, Scenario, Setting, Strength, Trial, Visit, Zone }
 import ./simulation
+
+// Which of a scenario's runs is meant.
+pub type Run = as_entered | in_trial(Trial)
+
+pub fn Run.name(self) -> Text {
+  match self {
+    :as_entered => scenario.as_entered
+    :in_trial(trial) => trial.name
+  }
+}
+
+// What this run simulates, given the scenario as it was entered.
+pub fn Run.scenario(self, entered: Scenario) -> Scenario {
+  claim if self is :as_entered { identical(result, entered) }
+  claim if self is :in_trial(trial) { identical(result, scenario_for(entered, trial)) }
+  claim result.tested_at == entered.tested_at
+
+  match self {
+    :as_entered => entered
+    :in_trial(trial) => scenario_for(entered, trial)
+  }
+}
+
+pub fn every_run(plan: Scenario) -> List<Run> {
+  claim result.size == plan.trials.size + 1 and result[0] == :as_entered
+  claim every index, trial in plan.trials { result[index + 1] == :in_trial(trial) }
+
+  var runs: List<Run> = [:as_entered]
+  runs += plan.trials.map(trial => Run.in_trial(trial))
+  runs
+}
 
 // Why a trial's changed scenario would be refused, if it had been entered by hand.
 pub table Refusal   | reason: Str {

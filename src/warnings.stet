@@ -2,7 +2,7 @@
 import ./scenario { Scenario, Setting }
 import ./schedule { Minute, minutes_per_day }
 import ./simulation { Snapshot }
-import ./trials
+import ./trials { Run }
 import ./verdict { keeps_limits_while_open }
 
 // The rule for warning of swimmers, in the operator's terms. It covers every day of a run.
@@ -31,34 +31,18 @@ pub spec fn warns_of_boost(text: [u8]) -> Bool {
   text.contains("Warning: the run starts partway through a boost, so day 1 gets only part of it (")
 }
 
-// The lines for one run of these settings, or nothing if no warning applies.
-pub fn for_run(plan: Scenario, run_name: Text, settings: [Setting]) -> Text {
-  claim if swims_while_closed(plan) { warns_of_swimmers(result) }
+// The lines for these runs of these settings, or nothing if no warning applies.
+pub fn lines(entered: Scenario, runs: [Run], settings: [Setting]) -> Text {
+  claim every run in runs {
+    if swims_while_closed(run.scenario(entered)) { warns_of_swimmers(result) }
+  }
+
   claim every setting in settings {
-    if starts_mid_boost(plan, setting) { warns_of_boost(result) }
+    if starts_mid_boost(entered, setting) { warns_of_boost(result) }
   }
 
-  names: List<Text> = if has_swimmers_while_closed(plan) { [run_name] } else { [] }
-  swimmers_line(names) + boost_line(plan, settings)
-}
-
-// The lines for every setting, as entered and in every trial. No trial moves the tests or a boost.
-pub fn for_every_run(plan: Scenario) -> Text {
-  claim if swims_while_closed(plan) { warns_of_swimmers(result) }
-  claim every trial in plan.trials {
-    if swims_while_closed(trials.scenario_for(plan, trial)) { warns_of_swimmers(result) }
-  }
-
-  claim every setting in plan.settings {
-    if starts_mid_boost(plan, setting) { warns_of_boost(result) }
-  }
-
-  var names: List<Text> = if has_swimmers_while_closed(plan) { [scenario.as_entered] } else { [] }
-  names += plan.trials
-    .filter(trial => has_swimmers_while_closed(trials.scenario_for(plan, trial)))
-    .map(trial => trial.name)
-
-  swimmers_line(names) + boost_line(plan, plan.settings)
+  // No trial moves the tests or a boost, so the warning of a boost is the same in every run.
+  swimmers_line(entered, runs) + boost_line(entered, settings)
 }
 
 fn has_swimmers_while_closed(plan: Scenario) -> Bool {
@@ -78,9 +62,10 @@ fn has_swimmers_while_closed(plan: Scenario) -> Bool {
   false
 }
 
-fn swimmers_line(run_names: [Text]) -> Text {
-  if run_names.is_empty() { return "" }
-  listed = run_names.join(", ")
+fn swimmers_line(entered: Scenario, runs: [Run]) -> Text {
+  unjudged = runs.filter(run => has_swimmers_while_closed(run.scenario(entered)))
+  if unjudged.is_empty() { return "" }
+  listed = unjudged.map(run => run.name()).join(", ")
   "Warning: people swim outside opening hours, when the water isn't judged ({listed}).\n"
 }
 

@@ -76,7 +76,7 @@ test "the warning lists just the runs with a swim while closed, in order" (
     })
     .map(run => run.0)
 
-  expect for_every_run(plan).cut('(').1
+  expect lines(plan, trials.every_run(plan), plan.settings).cut('(').1
     == if names.is_empty() { none } else { "{names.join(", ")}).\n" }
 }
 
@@ -98,7 +98,7 @@ test "every report warns exactly when the pump runs straight through the tests' 
   reports = [
     report.for_compare(plan, [outcome]),
     report.for_stress(plan, stress.standings(plan)),
-    report.for_show(plan, outcome, snapshots),
+    report.for_show(plan, :as_entered, outcome, snapshots),
   ]
 
   for text in reports {
