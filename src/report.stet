@@ -3,7 +3,7 @@ import unicode
 import ./chart
 import ./comparison { Litres, Outcome, Usage }
 import ./recovery { Recovery }
-import ./scenario { Priority, Range, Scenario, Tuning }
+import ./scenario { Priority, Range, Scenario, Setting, Tuning }
 import ./schedule { Period }
 import ./simulation { Snapshot }
 import ./stress { RunResult, Standing }
@@ -12,7 +12,35 @@ import ./verdict { Verdict }
 import ./warnings { starts_mid_boost, swims_while_closed, warns_of_boost, warns_of_swimmers }
 import ./water { Level, Reading }
 
+// Every report is some sections and then its closing words. Each is whole lines that end in a
+// newline, and a section that's empty is left out. The blank lines between them come from here.
+fn lay_out(sections: [Text], closing: Str) -> Text {
+  body = sections.filter(section => not section.is_empty()).join("\n")
+  "{body}\n{closing}"
+}
+
 pub fn for_compare(plan: Scenario, outcomes: [Outcome]) -> Text {
+  claim match comparison.recommended(outcomes) {
+    some(best) => result.ends_with("\nBest setting that passes: {best.setting.name}\n")
+    none => result.ends_with("\nNo setting passes.\n")
+  }
+
+  claim if swims_while_closed(plan) { warns_of_swimmers(result) }
+  claim every setting in plan.settings {
+    if starts_mid_boost(plan, setting) { warns_of_boost(result) }
+  }
+
+  sections = [
+    overview_section(plan),
+    ranking_section(outcomes),
+    legend_section,
+    warnings.lines(plan, [:as_entered], plan.settings),
+  ]
+
+  lay_out(sections, best_outcome_words(outcomes))
+}
+
+fn ranking_section(outcomes: [Outcome]) -> Text {
   // The table has a row for each outcome, in the same order, with its name and its verdict.
   claim before unicode.format_table(rows) {
     rows.size == outcomes.size + 1 and every index, outcome in outcomes {
@@ -22,33 +50,12 @@ pub fn for_compare(plan: Scenario, outcomes: [Outcome]) -> Text {
     }
   }
 
-  claim match comparison.recommended(outcomes) {
-    some(best) => result.ends_with("\nBest setting that passes: {best.setting.name}\n")
-    none => result.ends_with("\nNo setting passes.\n")
-  }
-
   var rows: List<List<Text>> = [
     ["Setting", "Verdict", "In limits", "Outside", "Unseen", "Chlorine", "Acid", "Recovery"],
   ]
 
   rows += outcomes.map(ranking_row)
-  grid = unicode.format_table(rows, [:left, :left, :right, :right, :right, :right, :right])
-  advice = match comparison.recommended(outcomes) {
-    some(best) => "Best setting that passes: {best.setting.name}"
-    none => "No setting passes."
-  }
-
-  """
-    {overview(plan)}
-
-    {grid}
-    In limits: the share of opening hours with every zone within the limits.
-    Unseen: the part of the time outside them when the sensor showed nothing wrong.
-    Recovery: the tightest one before any opening.
-    {as_paragraph(warnings.lines(plan, [:as_entered], plan.settings))}
-    {advice}
-
-    """
+  unicode.format_table(rows, [:left, :left, :right, :right, :right, :right, :right])
 }
 
 fn ranking_row(outcome: Outcome) -> List<Text> {
@@ -64,29 +71,46 @@ fn ranking_row(outcome: Outcome) -> List<Text> {
   ]
 }
 
+const legend_section = """
+  In limits: the share of opening hours with every zone within the limits.
+  Unseen: the part of the time outside them when the sensor showed nothing wrong.
+  Recovery: the tightest one before any opening.
+
+  """
+
+fn best_outcome_words(outcomes: [Outcome]) -> Text {
+  match comparison.recommended(outcomes) {
+    some(best) => "Best setting that passes: {best.setting.name}\n"
+    none => "No setting passes.\n"
+  }
+}
+
 pub fn for_stress(plan: Scenario, standings: [Standing]) -> Text {
-  claim result.starts_with(standings_table(standings))
+  claim result.starts_with(standings_section(standings))
   claim match stress.recommended(standings) {
     some(best) =>
       result.ends_with("\nBest setting that passes every run: {best.as_entered.setting.name}\n")
     none => result.ends_with("\nNo setting passes every run.\n")
   }
 
-  advice = match stress.recommended(standings) {
-    some(best) => "Best setting that passes every run: {best.as_entered.setting.name}"
-    none => "No setting passes every run."
+  claim every run in trials.every_run(plan) {
+    if swims_while_closed(run.scenario(plan)) { warns_of_swimmers(result) }
   }
 
-  warning_lines = as_paragraph(warnings.lines(plan, trials.every_run(plan), plan.settings))
-  "{standings_table(standings)}{failures_section(plan, standings)}{warning_lines}\n{advice}\n"
+  claim every setting in plan.settings {
+    if starts_mid_boost(plan, setting) { warns_of_boost(result) }
+  }
+
+  sections = [
+    standings_section(standings),
+    failures_section(plan, standings),
+    warnings.lines(plan, trials.every_run(plan), plan.settings),
+  ]
+
+  lay_out(sections, best_standing_words(standings))
 }
 
-// A blank line and these lines, or nothing if there are none.
-fn as_paragraph(lines: Str) -> Text {
-  if lines.is_empty() { "" } else { "\n{lines}" }
-}
-
-fn standings_table(standings: [Standing]) -> Text {
+fn standings_section(standings: [Standing]) -> Text {
   // The table has a row for each setting, in the same order, with its name and its verdict.
   claim before unicode.format_table(rows) {
     rows.size == standings.size + 1 and every index, standing in standings {
@@ -112,7 +136,6 @@ fn standing_row(standing: Standing) -> List<Text> {
   ]
 }
 
-// A blank line and a row for each failed run, or nothing if none failed.
 fn failures_section(plan: Scenario, standings: [Standing]) -> Text {
   if standings.all(standing => standing.passes()) { return "" }
   var rows: List<List<Text>> = [["Setting", "Fails", "Outside", "From", "Zone", "Fault"]]
@@ -121,7 +144,7 @@ fn failures_section(plan: Scenario, standings: [Standing]) -> Text {
     rows += failed.map(tried => failure_row(plan, standing.as_entered.setting.name, tried))
   }
 
-  "\n{unicode.format_table(rows, [:left, :left, :right])}"
+  unicode.format_table(rows, [:left, :left, :right])
 }
 
 fn failure_row(plan: Scenario, setting_name: Str, failed: RunResult) -> List<Text> {
@@ -134,6 +157,13 @@ fn failure_row(plan: Scenario, setting_name: Str, failed: RunResult) -> List<Tex
     plan.zones[breach.zone].name,
     breach.fault.label,
   ]
+}
+
+fn best_standing_words(standings: [Standing]) -> Text {
+  match stress.recommended(standings) {
+    some(best) => "Best setting that passes every run: {best.as_entered.setting.name}\n"
+    none => "No setting passes every run.\n"
+  }
 }
 
 // Whether `show`'s report closes with the words for a pass, or else with those for a fail.
@@ -154,37 +184,30 @@ pub fn for_show(entered: Scenario, run: Run, outcome: Outcome, snapshots: [Snaps
 
   plan = run.scenario(entered)
   sections = [
-    setting_section(plan, run, outcome),
+    setting_section(run, outcome.setting) + overview_section(plan),
     chart.draw(plan, snapshots),
     extremes_section(plan, snapshots),
     breaches_section(plan, snapshots),
     pumps_section(outcome),
     recovery_section(outcome),
     warnings.lines(entered, [run], [outcome.setting]),
-    verdict_section(outcome.verdict),
   ]
 
-  sections.filter(section => not section.is_empty()).join("\n")
+  lay_out(sections, verdict_words(outcome.verdict))
 }
 
-fn setting_section(plan: Scenario, run: Run, outcome: Outcome) -> Text {
-  setting = outcome.setting
-  trial_line = if run is :in_trial(trial) { "\nTrial: {trial.name}" } else { "" }
-  """
-    Setting: {setting.name}{trial_line}
-    Chlorine: {tuning_text(setting.chlorine)}.
-    pH: {tuning_text(setting.ph)}.
-    When both pumps are due, {priority_text(setting.priority)}.{boosts_line(setting.boosts)}
-    {overview(plan)}
-
-    """
+fn setting_section(run: Run, setting: Setting) -> Text {
+  var lines = "Setting: {setting.name}\n"
+  if run is :in_trial(trial) { lines.add("Trial: {trial.name}\n") }
+  lines.add("Chlorine: {tuning_text(setting.chlorine)}.\n")
+  lines.add("pH: {tuning_text(setting.ph)}.\n")
+  lines.add("When both pumps are due, {priority_text(setting.priority)}.\n")
+  if not setting.boosts.is_empty() { lines.add("Boosts: {boosts_text(setting.boosts)}.\n") }
+  lines
 }
 
-// A new line that lists them as they were written, or nothing if there are none.
-fn boosts_line(boosts: [Period]) -> Text {
-  if boosts.is_empty() { return "" }
-  periods = boosts.map(boost => "{boost.from} to {boost.to}")
-  "\nBoosts: {periods.join(", ")}."
+fn boosts_text(boosts: [Period]) -> Text {
+  boosts.map(boost => "{boost.from} to {boost.to}").join(", ")
 }
 
 fn tuning_text(tuning: Tuning) -> Text {
@@ -261,7 +284,7 @@ fn recovery_section(outcome: Outcome) -> Text {
   lines
 }
 
-fn verdict_section(judged: Verdict) -> Text {
+fn verdict_words(judged: Verdict) -> Text {
   claim ends_with_verdict(result, judged.passes())
 
   if judged.passes() {
@@ -275,11 +298,12 @@ fn verdict_section(judged: Verdict) -> Text {
     """
 }
 
-fn overview(plan: Scenario) -> Text {
+fn overview_section(plan: Scenario) -> Text {
   (first, last) = (plan.tested_at.minute, simulation.last_minute(plan))
   """
     From {schedule.describe(first)} to {schedule.describe(last)}.
     Limits: chlorine {range_text(plan.limits.chlorine)} mg/L, pH {range_text(plan.limits.ph)}.
+
     """
 }
 
