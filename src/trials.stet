@@ -6,6 +6,8 @@ import ./simulation
 pub type Run = as_entered | in_trial(Trial)
 
 pub fn Run.name(self) -> Text {
+  claim if self is :in_trial(trial) { result == trial.name }
+
   match self {
     :as_entered => scenario.as_entered
     :in_trial(trial) => trial.name

@@ -2,6 +2,7 @@
 part of report
 
 pub fn for_compare(plan: Scenario, outcomes: [Outcome]) -> Text {
+  claim result.contains(ranking_section(outcomes))
   claim match comparison.recommended(outcomes) {
     some(best) => result.ends_with("\nBest setting that passes: {best.setting.name}\n")
     none => result.ends_with("\nNo setting passes.\n")
