@@ -66,10 +66,14 @@ fn try_setting(plan: Scenario, setting: Setting) -> Standing {
     if run is :as_entered { RunResult(run, plan, snapshots) } else { try_run(plan, setting, run) }
   })
 
-  // This lines the results up with the trials, which makes the last claim quick to prove.
-  prove every index, trial in plan.trials {
-    results[index + 1].verdict.passes()
-      == keeps_limits_while_open(plan, simulation.run(trials.scenario_for(plan, trial), setting))
+  // This splits the last claim by run, which makes it quick to prove.
+  prove if holds_in_every_run(plan, setting) {
+    every index in 0..results.size { results[index].verdict.passes() }
+  } by {
+    unfold holds_in_every_run(plan, setting)
+    prove every index in 1..results.size {
+      results[index].run == :in_trial(plan.trials[index - 1]) and results[index].verdict.passes()
+    }
   }
 
   Standing { as_entered: comparison.summarize(plan, setting, snapshots), results }
