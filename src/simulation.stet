@@ -38,7 +38,7 @@ fn DosingLoop.new(plan: Scenario, setting: Setting) -> DosingLoop {
 }
 
 // Goes once round the loop. The run ends as its last minute begins, so that one has no dose.
-fn DosingLoop.step(
+inline fn DosingLoop.step(
   edit self,
   plan: Scenario,
   setting: Setting,
